@@ -1,0 +1,22 @@
+# Notes
+
+## Open questions
+- **Should a replay be repeatable?** Here it isn't. Whoever knew a seed could work out the noisy
+  threshold, so there's none, and each run draws fresh noise. Each run is also a new gate with a whole
+  budget: publishing two runs on the same data costs both budgets.
+- **Should the round that's still open be in the ledger?** The spec says that answers below the
+  threshold cost nothing, so it isn't. A run of them does reveal a little, which the share of the next
+  positive answer covers. So while the gate is open, the true loss can be up to one share more than
+  the total spent. It's still within the budget.
+- **Can one person move a query's value by more than 1?** The spec's only example is a count, so the
+  noise is sized for counts. Any other value has to be scaled down first.
+
+## Rules that must always hold
+1. The analysts' ledgers add up to the total spent.
+2. The total spent never goes over the budget.
+3. An answer below the threshold costs nothing. A positive answer costs one fixed share, and only the
+   analyst who asked pays it.
+4. The noisy threshold is redrawn after each positive answer, and at no other time.
+5. No answer is given once the cutoff is reached, and every query is answered until then.
+6. The noisy threshold never appears in output or logs.
+7. There's enough noise that the answers give away no more privacy than the budget allows.
