@@ -1,0 +1,42 @@
+// The noisy threshold. It's sealed, so only this module can look at it, and all that leaves here is
+// one Bool for each comparison.
+//
+// The noise is that of AboveThreshold, algorithm 1 in Dwork and Roth, "The Algorithmic Foundations
+// of Differential Privacy". Comparing counts with one threshold, up to and including the first that
+// goes over it, then loses at most epsilon of privacy.
+import ./ledger { Millionths }
+import ./noise { Scale }
+
+const one_epsilon = 1_000_000
+
+// The privacy that one threshold may lose.
+pub type Share = Millionths where it >= 1
+
+sealed Hidden
+
+// The level is an i128 so that noise can't overflow it. A panic would say something about the
+// noise.
+pub type NoisyThreshold { level: Hidden<i128>, pub readonly share: Share }
+
+fn NoisyThreshold.unsealed(self) -> i128 { reveal @level }
+
+// Adds noise of scale 2 / epsilon to the threshold.
+pub fn draw(threshold: Int, share: Share) -> NoisyThreshold uses Random {
+  claim result.share == share
+  claim noise.laplace.calls.size == 1
+  claim before noise.laplace(scale) { scale.numerator == 2_000_000 and scale.denominator == share }
+  claim last noise.laplace returned offset and result.unsealed() == threshold + offset
+
+  offset = noise.laplace(Scale { numerator: 2 * one_epsilon, denominator: share })
+  NoisyThreshold { level: Hidden(i128(threshold) + offset), share }
+}
+
+// Adds fresh noise of scale 4 / epsilon to the count, and compares it. A tie isn't over.
+pub fn NoisyThreshold.is_exceeded_by(self, count: Int) -> Bool uses Random {
+  claim noise.laplace.calls.size == 1
+  claim before noise.laplace(scale) { scale.numerator == 4_000_000 and scale.denominator == @share }
+  claim last noise.laplace returned offset and result == (count + offset > @unsealed())
+
+  offset = noise.laplace(Scale { numerator: 4 * one_epsilon, denominator: @share })
+  i128(count) + offset > @unsealed()
+}
