@@ -1,0 +1,49 @@
+test "columns are found by name, and others are ignored" {
+  log = "Count,question, Analyst\r\n 12 ,\"smokers, over 60\",ann\r\n\r\n-3,change, Bo Li \r\n"
+  expect parse(log) == [
+    Query { line: 2, analyst: "ann", count: 12 },
+    Query { line: 4, analyst: "Bo Li", count: -3 },
+  ]
+}
+
+expect parse("analyst,count\n").is_empty()
+
+test "a log needs its header" {
+  log = each("", "ann,12\n", "analyst,total\nann,12\n")
+  expect parse(log) fails InvalidLog { line: 1, problem: :missing_column }
+}
+
+test "a count has to be a whole number" {
+  count = each("", "1.5", "many", "9223372036854775808")
+  expect parse("analyst,count\nann,1\nbo,{count}\n") fails InvalidLog {
+    line: 3,
+    problem: :bad_count,
+  }
+}
+
+test "other bad rows are refused with their line" {
+  expect parse("analyst,count\n ,1\n") fails InvalidLog { line: 2, problem: :blank_analyst }
+  expect parse("analyst,count\nann,1,000\n") fails InvalidLog {
+    line: 2,
+    problem: :bad_csv(:wrong_cell_count),
+  }
+
+  expect parse("analyst,count,Count\n") fails InvalidLog {
+    line: 1,
+    problem: :bad_csv(:duplicate_column),
+  }
+}
+
+test "every count is read back as it was written" (counts: List<Int>) {
+  log = "analyst,count\n" + counts.map(count => "ann,{count}\n").join("")
+  expect parse(log).map(query => query.count) == counts
+}
+
+test "a damaged log is read or refused, without a panic" (position: u16, new_byte: u8?) {
+  var log = copy "analyst,count\n\"Li, Bo\",12\r\nann,-3\n".bytes
+  at = Int(position) % log.size
+  if new_byte is some(byte) { log[at] = byte } else { log.truncate(at) }
+
+  queries = parse(log.utf8_lossy()) catch _ { return }
+  expect queries.all(query => not query.analyst.is_blank())
+}
