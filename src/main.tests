@@ -1,0 +1,78 @@
+// These tests run the real main on a simulated machine.
+import server/scenarios { CommandResult, run_command }
+
+// The counts are so far from a threshold of 5000 that noise won't change an answer.
+const log = "analyst,count\ncy,10\nann,9000\nbo,9000\ncy,20\nann,9000\ndi,9000\n"
+
+fn with_tool(scene: fn()) {
+  scenarios.run(main, autostart: false, files: [("log.csv", log)], scene)
+}
+
+fn printed(lines: Str) -> CommandResult { CommandResult { stdout: "{lines}\n" } }
+
+fn refused(exit_code: u8, message: Str) -> CommandResult {
+  CommandResult { exit_code, stderr: "query-gate: {message}\n" }
+}
+
+test "the ledger stops at the cutoff" with scenarios {
+  with_tool(() => {
+    expect run_command("log.csv --budget 1000000 --threshold 5000 --cutoff 3") == printed("""
+       spent  analyst
+           0  cy
+      666666  ann
+      333333  bo
+
+      Total spent: 999999 of 1000000 millionths of epsilon
+      Positive answers: 3 of 3, so the gate is closed
+      """)
+  })
+}
+
+test "a log with no queries spends nothing" with scenarios {
+  with_tool(() => {
+    expect run_command("- --budget 5 --threshold -3 --cutoff 2", input: "analyst,count\n")
+      == printed("""
+        spent  analyst
+
+        Total spent: 0 of 5 millionths of epsilon
+        Positive answers: 0 of 2, so the gate is open
+        """)
+  })
+}
+
+test "a name can't forge a row of the ledger" with scenarios {
+  input = "analyst,count\n\"ann\n    7  bo\",0\n"
+  with_tool(() => {
+    result = run_command("- --budget 1000000 --threshold 5000 --cutoff 1", input: input)
+    expect result.stdout.starts_with("spent  analyst\n    0  ann\u{FFFD}    7  bo\n\n")
+  })
+}
+
+test "a bad log gets no answers, and its counts aren't repeated" with scenarios {
+  options = "--budget 1 --threshold 0 --cutoff 1"
+  with_tool(() => {
+    expect run_command("- {options}", input: "{log}bo,41.5\n")
+      == refused(1, "line 8: the count isn't a whole number that fits in 64 bits")
+    expect run_command("- {options}", input: "{log}bo,41,500\n")
+      == refused(1, "line 8: a row has a different number of cells than the header")
+    expect run_command("- {options}", input: "ann,41\n")
+      == refused(1, "line 1: the header needs the columns analyst and count")
+    expect run_command("- {options}", input: [0xff]) == refused(1, "the log isn't UTF-8")
+    expect run_command("gone.csv {options}") == refused(2, "\"gone.csv\": no such file or folder")
+  })
+}
+
+test "a policy that can't work is refused" with scenarios {
+  (options, complaint) = each(
+    ("--budget 2 --threshold 0 --cutoff 3", "--budget needs at least one millionth"),
+    ("--budget 0 --threshold 0 --cutoff 1", "--budget needs at least one millionth"),
+    ("--budget 0.5 --threshold 0 --cutoff 1", "--budget"),
+    ("--budget 2 --threshold 0 --cutoff 0", "--cutoff"),
+    ("--budget 2 --cutoff 1", "--threshold"),
+  )
+  with_tool(() => {
+    result = run_command("log.csv {options}")
+    expect result.exit_code == 2 and result.stdout == ""
+    expect result.stderr.lines()[0].contains(complaint)
+  })
+}
