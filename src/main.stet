@@ -1,9 +1,10 @@
 // Replays a query log through a new gate, and prints the ledger.
 import cli
 import io
-import ./gate { Closed, Cutoff, Gate, Policy }
+import ./gate { Cutoff, Gate, Policy }
 import ./ledger { Millionths }
 import ./query_log { InvalidLog }
+import ./replay
 import ./report
 
 // Replays a query log through a sparse vector gate, and prints what each analyst spent.
@@ -12,6 +13,7 @@ data Options {
   budget: Millionths,   // the privacy budget, in millionths of epsilon
   threshold: Int,       // a count that's over this gets a positive answer, give or take the noise
   cutoff: Cutoff,       // how many positive answers close the gate
+  answers: Bool,        // also print each query's answer
 } where budget >= cutoff, "--budget needs at least one millionth for each positive answer"
 
 Options is cli.Cli { log as "LOG" }
@@ -27,13 +29,11 @@ fn main() -> u8 {
 
   policy = Policy { budget: options.budget, threshold: options.threshold, cutoff: options.cutoff }
   var replayed = Gate(policy)
-  for query in queries {
-    _ = replayed.ask(query.analyst, query.count) catch Closed { break }
-  }
+  given = replay.run(edit replayed, queries)
 
-  io.write_stdout(report.ledger(replayed)) catch e {
-    return io.report(3, "query-gate: output was lost: {e}")
-  }
+  var output = if options.answers { report.answers(queries, given) + "\n" } else { "" }
+  output.add(report.ledger(replayed, refused: queries.size - given.size))
+  io.write_stdout(output) catch e { return io.report(3, "query-gate: output was lost: {e}") }
 
   0
 }

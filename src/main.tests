@@ -24,7 +24,32 @@ test "the ledger stops at the cutoff" with scenarios {
 
       Total spent: 999999 of 1000000 millionths of epsilon
       Positive answers: 3 of 3, so the gate is closed
+      Queries refused: 1
       """)
+  })
+}
+
+test "--answers lists every query, and no count" with scenarios {
+  with_tool(() => {
+    expect run_command("log.csv --budget 1000000 --threshold 5000 --cutoff 2 --answers")
+      == printed("""
+        line  answer   analyst
+           2  below    cy
+           3  above    ann
+           4  above    bo
+           5  refused  cy
+           6  refused  ann
+           7  refused  di
+
+         spent  analyst
+             0  cy
+        500000  ann
+        500000  bo
+
+        Total spent: 1000000 of 1000000 millionths of epsilon
+        Positive answers: 2 of 2, so the gate is closed
+        Queries refused: 3
+        """)
   })
 }
 
@@ -36,6 +61,7 @@ test "a log with no queries spends nothing" with scenarios {
 
         Total spent: 0 of 5 millionths of epsilon
         Positive answers: 0 of 2, so the gate is open
+        Queries refused: 0
         """)
   })
 }
