@@ -3,3 +3,10 @@ stet 55 sha384:26ddffcae810c9e652173bd82c143449b901fbec22662ef3d37be99e9c436ea6b
 // All that this program may access. If its code needs more, stet check says what to add.
 limits src/main.stet
   may read $1
+
+  // The noise and the noisy threshold stay in modules that have no way to print or log.
+  only src/noise may use Random
+  only src/threshold may use src/noise.laplace
+  only src/gate may use src/threshold.draw, src/threshold.NoisyThreshold.is_exceeded_by
+  only src/main may use Console, Stdout, Log except LogLine
+  only src/main, src/query_log may use LogLine
