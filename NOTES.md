@@ -20,3 +20,17 @@
 5. No answer is given once the cutoff is reached, and every query is answered until then.
 6. The noisy threshold never appears in output or logs.
 7. There's enough noise that the answers give away no more privacy than the budget allows.
+
+## Other rules
+- A share is rounded down to a whole millionth, and what's left of the budget is never spent.
+- A noisy count that ties with the noisy threshold is below it.
+- The last positive answer redraws the threshold too, though nothing is compared with it.
+- The ledger lists analysts in the order of their first answer, even if they've spent nothing. Someone
+  whose queries were all refused isn't listed.
+- Analysts' names are compared exactly, so Ann and ann are two people. A log's names are trimmed and
+  can't be blank, and a control character in one is printed as U+FFFD.
+- A count in a log is any whole number that fits in 64 bits, even a negative one. The header's names
+  can be in any case.
+- One bad row refuses the whole log, before any query is answered. The message gives the line, and
+  never what's on it.
+- Reaching the cutoff isn't an error, so the command still exits with 0.
