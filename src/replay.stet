@@ -6,15 +6,46 @@ import ./query_log { Query }
 pub fn run(edit replayed: Gate, queries: [Query]) -> List<Answer> uses Random {
   claim replayed.policy == old replayed.policy
   claim result.size <= queries.size
-  claim result.size == queries.size or replayed.is_closed()
+  claim result.size == queries.size or replayed.positives == replayed.policy.cutoff
 
-  // Every positive answer that's returned has been paid for.
+  // The gate is asked each query once, in order, and just as it was logged. Even rounding a count
+  // would let one person move it by more than the noise is sized for.
+  claim before Gate.ask(_, analyst, count) {
+    next = Gate.ask.calls.size
+    next < queries.size and analyst == queries[next].analyst and count == queries[next].count
+  }
+
+  // The answers are the gate's own, and none is left out.
+  claim result == Gate.ask.calls.filter_map(call => call.result)
+
+  // Every positive answer that's returned has been paid for, by the analyst who asked.
   claim replayed.positives == old replayed.positives + result.count(answer => answer is :above)
+  claim every analyst: Text {
+    replayed.ledger.spent_by(analyst)
+      == (old replayed).ledger.spent_by(analyst)
+        + owed_by(analyst, queries, result, replayed.policy.share())
+  }
 
   var answers = List<Answer>()
-  for query in queries {
+  for at, query in queries {
+    invariant answers.size == at and Gate.ask.calls.size == at
+    invariant replayed.policy == old replayed.policy
+    invariant every analyst: Text {
+      replayed.ledger.spent_by(analyst)
+        == (old replayed).ledger.spent_by(analyst)
+          + owed_by(analyst, queries, answers, replayed.policy.share())
+    }
+
     answers.push(replayed.ask(query.analyst, query.count) catch Closed { break })
   }
 
   answers
+}
+
+// One share for each of the analyst's queries that got a positive answer.
+spec fn owed_by(analyst: Str, queries: [Query], answers: [Answer], share: Int) -> Int {
+  answer = answers.last() else return 0
+  at = answers.size - 1
+  is_owed = answer is :above and at < queries.size and queries[at].analyst == analyst
+  owed_by(analyst, queries, answers[..at], share) + if is_owed { share } else { 0 }
 }
