@@ -1,5 +1,5 @@
 // These tests run the real main on a simulated machine.
-import server/scenarios { CommandResult, run_command }
+import server/scenarios { CommandResult, run_command, start_command }
 
 // The counts are so far from a threshold of 5000 that noise won't change an answer.
 const log = "analyst,count\ncy,10\nann,9000\nbo,9000\ncy,20\nann,9000\ndi,9000\n"
@@ -81,6 +81,8 @@ test "a bad log gets no answers, and its counts aren't repeated" with scenarios 
       == refused(1, "line 8: the count isn't a whole number that fits in 64 bits")
     expect run_command("- {options}", input: "{log}bo,41,500\n")
       == refused(1, "line 8: a row has a different number of cells than the header")
+    expect run_command("- {options}", input: "{log},41\n")
+      == refused(1, "line 8: the analyst is blank")
     expect run_command("- {options}", input: "ann,41\n")
       == refused(1, "line 1: the header needs the columns analyst and count")
     expect run_command("- {options}", input: [0xff]) == refused(1, "the log isn't UTF-8")
@@ -101,4 +103,67 @@ test "a policy that can't work is refused" with scenarios {
     expect result.exit_code == 2 and result.stdout == ""
     expect result.stderr.lines()[0].contains(complaint)
   })
+}
+
+test "a report that can't be written isn't a success" with scenarios {
+  with_tool(() => {
+    tool = start_command("- --budget 1000000 --threshold 5000 --cutoff 3")
+    tool.close_output()
+    tool.type_text(log)
+    tool.close_input()
+    expect tool.wait_for_exit(1s) == 3
+    expect tool.stderr().starts_with("query-gate: output was lost: ")
+  })
+}
+
+type Analyst = ann | bo | cy
+type Distance = Int where -2 <= it <= 2
+type SmallCutoff = Int where 1 <= it <= 4
+type Queries = List<(Analyst, Distance)> where it.size <= 12
+
+// The budget is so large that there's no noise, and each count is within 2 of the threshold.
+test "the whole report matches a simple model" (
+  queries: Queries,
+  threshold: i32,
+  cutoff: SmallCutoff,
+) with scenarios {
+  budget = Int.max_value()
+  share = budget / cutoff
+  var input = "analyst,count\n", listed = "line answer analyst\n"
+  var answered = List<Analyst>(), payers = List<Analyst>()
+  for at, (analyst, distance) in queries {
+    input.add("{analyst},{Int(threshold) + distance}\n")
+    answer = if payers.size == cutoff {
+      "refused"
+    } else if distance > 0 {
+      "above"
+    } else {
+      "below"
+    }
+
+    listed.add("{at + 2} {answer} {analyst}\n")
+    if answer != "refused" { answered.push(analyst) }
+    if answer == "above" { payers.push(analyst) }
+  }
+
+  rows = Set.of(answered).map(analyst => {
+    "{payers.count(payer => payer == analyst) * share} {analyst}\n"
+  })
+
+  state = if payers.size == cutoff { "closed" } else { "open" }
+  expected = "{listed}\nspent analyst\n{rows.join("")}\n"
+    + "Total spent: {payers.size * share} of {budget} millionths of epsilon\n"
+    + "Positive answers: {payers.size} of {cutoff}, so the gate is {state}\n"
+    + "Queries refused: {queries.size - answered.size}\n"
+
+  with_tool(() => {
+    options = "--budget {budget} --threshold {threshold} --cutoff {cutoff} --answers"
+    result = run_command("- {options}", input: input)
+    expect result.exit_code == 0 and result.stderr == ""
+    expect without_padding(result.stdout) == expected
+  })
+}
+
+fn without_padding(report: Str) -> Text {
+  report.lines().map(line => line.words().list().join(" ") + "\n").join("")
 }
