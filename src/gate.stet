@@ -7,9 +7,16 @@
 // This is Sparse, algorithm 2 in Dwork and Roth, "The Algorithmic Foundations of Differential
 // Privacy". It runs in rounds. Each has its own noisy threshold and its own share of the budget,
 // and ends with a positive answer.
-import ./ledger { Ledger, Millionths }
-import ./threshold { NoisyThreshold, Share }
+pub module
 
+import ./ledger { Ledger, Millionths }
+import ./threshold { NoisyThreshold }
+
+// A comparison that skipped `ask` would be a free answer, even after the cutoff.
+claim never uses NoisyThreshold.is_exceeded_by except [Gate.ask]
+claim never uses threshold.draw except [Gate.new, Gate.ask]
+
+pub type Share = threshold.Share
 pub type Cutoff = Int where it >= 1
 
 // What the data steward sets. The gate closes after `cutoff` positive answers.
@@ -44,10 +51,19 @@ pub unique type Gate {
   // Even a round that never gets its positive answer loses privacy, so the budget has room for it.
   claim if @positives < @policy.cutoff { @ledger.total + @noisy.share <= @policy.budget }
 
+  // These also bind any method that's added later. None can change the policy, give budget back,
+  // or replace the threshold without a positive answer.
+  claim every method {
+    @policy == old @policy
+      and @positives >= old @positives
+      and (@positives > old @positives or identical(@noisy, old @noisy))
+  }
+
 pub fn Gate.new(policy: Policy) -> Gate uses Random {
   claim result.policy == policy and result.positives == 0 and result.ledger.by_analyst.size == 0
   claim threshold.draw.calls.size == 1
   claim last threshold.draw(policy.threshold, _) returned first and identical(result.noisy, first)
+  claim never panics except [noise.geometric, noise.exp_chance]
 
   noisy = threshold.draw(policy.threshold, policy.share())
   Gate { policy, ledger: Ledger(policy.budget), positives: 0, noisy }
@@ -57,7 +73,7 @@ pub fn Gate.is_closed(self) -> Bool { @positives == @policy.cutoff }
 
 // Answers whether a query's true `count` is over the threshold, give or take the noise. It fails
 // with Closed once the cutoff is reached. One person's data must change the count by at most 1.
-pub fn Gate.ask(edit self, analyst: Str, count: Int) -> Answer uses Random {
+pub fn Gate.ask(edit self, analyst: Str, count: Int) -> Answer fails Closed uses Random {
   claim @policy == old @policy
 
   // Every query is answered until the cutoff. After it, no count is even looked at.
@@ -98,6 +114,10 @@ pub fn Gate.ask(edit self, analyst: Str, count: Int) -> Answer uses Random {
   }
 
   claim Ledger.charge never failed
+
+  // A panic would leave a query unanswered, and its message could hold the noisy threshold. The
+  // sampler's counters can only overflow after a billion lucky draws in a row.
+  claim never panics except [noise.geometric, noise.exp_chance]
 
   if @is_closed() { fail Closed {} }
 

@@ -1,4 +1,6 @@
 // What each analyst has spent of a privacy budget.
+pub module
+
 import maps
 
 // An amount of privacy loss, in millionths of epsilon.
@@ -25,7 +27,7 @@ pub fn Ledger.new(budget: Millionths) -> Ledger {
 pub fn Ledger.spent_by(self, analyst: Str) -> Millionths { @by_analyst.get(analyst) else 0 }
 
 // Even a charge of 0 gives the analyst a row.
-pub fn Ledger.charge(edit self, analyst: Str, amount: Millionths) {
+pub fn Ledger.charge(edit self, analyst: Str, amount: Millionths) fails OverBudget {
   claim fails == (old @total + amount > @budget)
   claim if fails { identical(self, old self) }
   claim @budget == old @budget
