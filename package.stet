@@ -6,7 +6,10 @@ limits src/main.stet
 
   // The noise and the noisy threshold stay in modules that have no way to print or log.
   only src/noise may use Random
-  only src/threshold may use src/noise.laplace
+  only src/threshold may use src/noise.stet
   only src/gate may use src/threshold.draw, src/threshold.NoisyThreshold.is_exceeded_by
   only src/main may use Console, Stdout, Log except LogLine
   only src/main, src/query_log may use LogLine
+
+  // Any other function there might hand out the noisy threshold, so making one pub isn't enough.
+  only src/threshold may use src/threshold.stet except src/threshold.draw, src/threshold.NoisyThreshold.is_exceeded_by

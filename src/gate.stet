@@ -34,7 +34,7 @@ pub type Answer = below | above
 // The cutoff has been reached.
 pub type Closed {}
 
-// A Gate is unique because a copy could spend the same budget again.
+// A Gate is unique because a copy could spend the same budget again. test/misuse.sh checks that.
 pub unique type Gate {
   pub readonly policy: Policy,
   pub readonly ledger: Ledger,

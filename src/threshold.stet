@@ -18,6 +18,7 @@ sealed Hidden
 // noise.
 pub type NoisyThreshold { level: Hidden<i128>, pub readonly share: Share }
 
+// This has to stay private, which test/misuse.sh checks.
 fn NoisyThreshold.unsealed(self) -> i128 { reveal @level }
 
 // Adds noise of scale 2 / epsilon to the threshold.

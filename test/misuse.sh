@@ -1,0 +1,46 @@
+#!/bin/sh
+# Some rules hold because the code that would break them doesn't compile. No other test would notice
+# if it began to, so this adds each misuse to a copy of the source, and expects the compiler's error.
+set -eu
+
+project=$(cd "$(dirname "$0")/.." && pwd)
+work=$(mktemp -d)
+trap 'rm -rf "$work"' EXIT
+mkdir "$work/src"
+cp "$project/package.stet" "$work"
+cp "$project"/src/*.stet "$work/src"
+cd "$work"
+
+# Checks a new module that has the function $1.
+compiles() {
+  printf '%s\n' 'import ./gate { Gate }' 'import ./threshold { NoisyThreshold }' "pub $1" \
+    > src/caller.stet
+  stet check src/caller.stet > report 2>&1
+}
+
+# Expects the function $2 to be rejected with the error $1.
+rejected() {
+  if compiles "$2" || ! grep -q "^src/caller.stet:3:[0-9]*: error: $1:" report; then
+    echo "expected the error $1 for: $2"
+    cat report
+    exit 1
+  fi
+}
+
+# Proper use compiles, so each error below comes from its misuse.
+compiles 'fn use(g: Gate, n: NoisyThreshold) -> Text { "{g.positives} {n.share}" }' \
+  || { cat report; exit 1; }
+
+# A caller can't spend a budget twice, or change what has been spent.
+rejected unmet-trait 'fn use(g: Gate) -> Gate { copy g }'
+rejected private-field 'fn use(edit g: Gate) { g.positives = 0 }'
+rejected private-field 'fn use(edit g: Gate) { g.policy.cutoff = 9 }'
+rejected private-field 'fn use(edit g: Gate) { g.ledger.charge("ann", 1) }'
+
+# Nor can it read, print or compare the noisy threshold.
+rejected private-field 'fn use(g: Gate) -> Int { g.noisy.share }'
+rejected not-printable 'fn use(g: Gate) -> Text { "{g}" }'
+rejected not-public 'fn use(n: NoisyThreshold) -> i128 { n.unsealed() }'
+rejected private-field 'fn use(n: NoisyThreshold) { _ = n.level }'
+rejected not-printable 'fn use(n: NoisyThreshold) -> Text { "{n}" }'
+rejected not-comparable 'fn use(a: NoisyThreshold, b: NoisyThreshold) -> Bool { a == b }'
