@@ -23,6 +23,16 @@ InvalidLog is Shown {
 
 // Returns all the queries or fails, so that no budget is spent on a log that turns out to be bad.
 pub fn parse(text: Str) -> List<Query> {
+  claim never panics
+
+  // The rows are those of `text`, and the columns are the ones with the right names.
+  claim before csv.named_reader(source, _, _) { source == text }
+  claim before read_queries(rows, analyst_at, count_at) {
+    rows.names.get(analyst_at) == "analyst" and rows.names.get(count_at) == "count"
+  }
+
+  claim if succeeds { last read_queries returned queries and result == queries }
+
   read_rows(text) catch csv.ParseError(e) {
     fail InvalidLog { line: e.line, problem: :bad_csv(e.kind) }
   }
@@ -34,14 +44,51 @@ fn read_rows(text: Str) -> List<Query> {
   (some(analyst_at), some(count_at)) = (rows.names.find("analyst"), rows.names.find("count"))
     else fail InvalidLog { line: rows.line, problem: :missing_column }
 
+  read_queries(edit rows, analyst_at, count_at)
+}
+
+fn read_queries(edit rows: csv.Reader, analyst_at: Size, count_at: Size) -> List<Query> {
+  require analyst_at < rows.names.size and count_at < rows.names.size
+
+  // Each row that's left makes one query, and all of them are returned in order.
+  claim before read_query(current, analyst_column, count_column) {
+    last csv.Reader.next(advanced) returned true
+      and identical(current, advanced)
+      and csv.Reader.next.calls.size == read_query.calls.size + 1
+      and analyst_column == analyst_at
+      and count_column == count_at
+  }
+
+  claim if succeeds {
+    result == read_query.calls.filter_map(call => call.result)
+      and csv.Reader.next.calls.size == result.size + 1
+      and last csv.Reader.next returned false
+  }
+
   var queries = List<Query>()
   while rows.next() {
-    line = rows.line
-    analyst = unicode.trim(rows.row[analyst_at])
-    if analyst.is_empty() { fail InvalidLog { line, problem: :blank_analyst } }
-    count = rows.row[count_at].trim().to_int() else fail InvalidLog { line, problem: :bad_count }
-    queries.push(Query { line, analyst, count })
+    invariant csv.Reader.next.calls.size == queries.size and read_query.calls.size == queries.size
+    invariant queries == read_query.calls.filter_map(call => call.result)
+
+    queries.push(read_query(rows, analyst_at, count_at))
   }
 
   queries
+}
+
+// Reads the current row. The count has to be just what's written there, as the noise assumes.
+fn read_query(rows: csv.Reader, analyst_at: Size, count_at: Size) -> Query {
+  require analyst_at < rows.row.size and count_at < rows.row.size
+  spec name = unicode.trim(rows.row[analyst_at])
+  spec number = rows.row[count_at].trim().to_int()
+  claim succeeds == (name != "" and number is not none)
+  claim if succeeds {
+    result.line == rows.line and result.analyst == name and number == result.count
+  }
+
+  line = rows.line
+  analyst = unicode.trim(rows.row[analyst_at])
+  if analyst.is_empty() { fail InvalidLog { line, problem: :blank_analyst } }
+  count = rows.row[count_at].trim().to_int() else fail InvalidLog { line, problem: :bad_count }
+  Query { line, analyst, count }
 }
