@@ -7,6 +7,20 @@ pub data Scale { numerator: u32, denominator: Int } where numerator >= 1 and den
 
 // Returns each integer k with a probability in proportion to exp(-|k| / scale).
 pub fn laplace(scale: Scale) -> Int uses Random {
+  // The noise is the last draw, scaled and given a sign by a fair coin. Nothing caps or rounds it,
+  // since an output that one count can cause and its neighbor can't would lose all privacy.
+  claim before geometric(drawn_scale) { drawn_scale == scale.numerator }
+  claim last geometric returned drawn and result.abs() == drawn / scale.denominator
+  claim last Random.below(sides) returned coin and sides == 2 and (coin == 1) == (result < 0)
+
+  // Only a negative zero is drawn again.
+  claim before geometric(_) {
+    not geometric called
+      or (last geometric returned drawn
+        and drawn < scale.denominator
+        and last Random.below returned 1)
+  }
+
   loop {
     magnitude = geometric(scale.numerator) / scale.denominator
     if Random.below(2) == 0 { return magnitude }
@@ -21,6 +35,25 @@ pub fn laplace(scale: Scale) -> Int uses Random {
 fn geometric(scale: Int) -> Int {
   require scale >= 1
 
+  // The remainder is the first uniform draw that passes its own test.
+  claim before exp_chance(numerator, denominator) {
+    if exp_chance returned true {
+      numerator == 1 and denominator == 1
+    } else {
+      denominator == scale
+        and last Random.below(limit) returned drawn
+        and limit == scale
+        and drawn == numerator
+    }
+  }
+
+  claim exp_chance(result % scale, scale) returned true
+
+  // The quotient counts the successes before the first failure, however many there are.
+  claim result >= 0 and result / scale == exp_chance(1, 1).calls.size - 1
+  claim before exp_chance(_, _) { not exp_chance(1, 1) returned false }
+  claim exp_chance(1, 1) returned false
+
   var remainder = Random.below(scale)
   while not exp_chance(remainder, scale) { remainder = Random.below(scale) }
 
@@ -33,6 +66,15 @@ fn geometric(scale: Int) -> Int {
 // Returns true with probability exp(-numerator / denominator).
 fn exp_chance(numerator: Int, denominator: Int) -> Bool {
   require 0 <= numerator <= denominator and denominator >= 1
+
+  // Trial k goes on with probability numerator / (denominator * k), and the first to stop decides.
+  claim before Random.below(limit) { limit == denominator * (Random.below.calls.size + 1) }
+  claim before Random.below(_) {
+    every Random.below(_) returned drawn { drawn < numerator }
+  }
+
+  claim last Random.below returned drawn and drawn >= numerator
+  claim result == (Random.below.calls.size % 2 == 1)
 
   var trial = 1
   while Random.below(denominator * trial) < numerator { trial += 1 }

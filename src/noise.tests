@@ -35,3 +35,14 @@ test "the smallest scale gives no noise" {
     expect laplace(Scale { numerator: 1, denominator: Int.max_value() }) == 0
   }
 }
+
+// Sampling never gets this far, so the draws are scripted.
+test "noise of a thousand times the scale is still possible" {
+  (coin, sign) = each((0, 1), (1, -1))
+  var draws: List<Int> = [7, 7]                  // a remainder of 7, which is kept
+  for _ in 0..1_000 { draws.extend([0, 0, 1]) }  // each adds 1 to the quotient
+  draws.extend([0, 1, coin])
+  for draw in draws { Random.below.answer_next(draw) }
+
+  expect laplace(Scale { numerator: 10, denominator: 1 }) == sign * 10_007
+}
