@@ -31,6 +31,9 @@ pub fn parse(text: Str) -> List<Query> {
     rows.names.get(analyst_at) == "analyst" and rows.names.get(count_at) == "count"
   }
 
+  // No row is skipped before the queries are read, and none is dropped after.
+  claim never uses csv.Reader.next except [csv.named_reader, read_queries]
+  claim read_queries.calls.size <= 1
   claim if succeeds { last read_queries returned queries and result == queries }
 
   read_rows(text) catch csv.ParseError(e) {
