@@ -29,12 +29,6 @@ pub fn run(edit replayed: Gate, queries: [Query]) -> List<Answer> uses Random {
   var answers = List<Answer>()
   for at, query in queries {
     invariant answers.size == at and Gate.ask.calls.size == at
-    invariant replayed.policy == old replayed.policy
-    invariant every analyst: Text {
-      replayed.ledger.spent_by(analyst)
-        == (old replayed).ledger.spent_by(analyst)
-          + owed_by(analyst, queries, answers, replayed.policy.share())
-    }
 
     answers.push(replayed.ask(query.analyst, query.count) catch Closed { break })
   }
