@@ -53,27 +53,53 @@ made.
 
 ## What's proved, and what isn't
 
-**Proved,** for every policy and every sequence of queries:
+**Proved of the library,** for every policy and every sequence of queries:
 - The analysts' ledgers add up to the total spent, and the total never goes over the budget.
 - An answer below the threshold costs nothing. A positive one costs one share, and only the analyst
-  who asked pays it. While the gate is open, the budget has room for another share.
+  who asked pays it. While the gate is open, the budget has room for another share. No method of a
+  gate changes its policy or gives budget back.
 - The noisy threshold is drawn when the gate is made, after each positive answer, and at no other time.
 - No answer is given once the cutoff is reached, and no query is refused before then.
 - Each answer compares the count, plus fresh noise, with the current noisy threshold. The sampler is
   asked for a scale of 2 / share for the threshold and 4 / share for the count, with the share in
   epsilon.
+- The sampler takes the steps of its published algorithm, and never caps or rounds the result.
+- Making a gate and asking it can't panic, except in the sampler (below).
 
-**Enforced by the compiler:** the noisy threshold is sealed inside src/threshold.stet. Neither that
-module nor the sampler can print or log, and a gate can't be printed or copied.
+**Proved of the command,** for every log:
+- It makes at most one gate, with the budget, threshold and cutoff in its options.
+- Each row from the CSV reader becomes one query, with the analyst and the count that are written
+  there. Parsing can't panic.
+- The gate is asked each query once, in order and unchanged, until it closes. It's asked nothing else,
+  and each analyst is charged for just their own positive answers.
+- Once a log is accepted, the command prints that replay's report and nothing else, or else an error
+  if the write fails. The report's tables have each analyst's spending, and with `--answers`, each
+  query's own answer.
+- The report depends on the noisy threshold and the true counts only through the answers.
+
+These proofs start from what the libraries for options, files and CSV return, and end at the rows that
+are laid out as tables. They don't say that a run finishes, since the sampler loops until a draw is
+accepted.
+
+**Enforced by the compiler:**
+- The noisy threshold is sealed inside src/threshold.stet. Neither that module nor the sampler can
+  print or log, and other modules can call nothing there but the draw and the comparison.
+- The library only compares a count with the threshold in `Gate.ask`.
+- A gate can't be printed or copied, and a caller can't set its fields. test/misuse.sh checks that
+  code which tries those, or tries to read the noisy threshold, still doesn't compile.
 
 **Only tested:**
-- That the sampler's noise has the discrete Laplace distribution.
+- That the sampler's steps give the discrete Laplace distribution.
 - That the answers lose no more privacy than the budget. This is the published result for the algorithm
   (Sparse, in Dwork and Roth). For one small policy, tests compare the gate's odds with an exact model,
   and that model's privacy loss with the budget.
-- The command: reading the log, passing each query to the gate, and printing the ledger.
+- That the command reads its options and the right file, finds the header's columns and accepts every
+  valid log, and that its error messages repeat no count.
+- The report's layout, and the totals in its last three lines. A test compares the whole report with a
+  simple model's.
 
 **Checked at run time:** overflow in the sampler, which would take over a billion lucky draws in a row.
 
-**Not covered:** the time that an answer takes, which depends a little on the noise, and a caller that
-replaces the `Random` port with numbers that it can predict.
+**Not covered:** the time that an answer takes, which depends a little on the noise. Nor is a caller of
+the library that replaces the `Random` port with numbers that it can predict, or that makes a second
+gate for the same data.
