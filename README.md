@@ -75,7 +75,8 @@ made.
 - Once a log is accepted, the command prints that replay's report and nothing else, or else an error
   if the write fails. The report's tables have each analyst's spending, and with `--answers`, each
   query's own answer.
-- The report depends on the noisy threshold and the true counts only through the answers.
+- Given the same answers and ledger, the report is the same whatever the noisy threshold and the true
+  counts are.
 
 These proofs start from what the libraries for options, files and CSV return, and end at the rows that
 are laid out as tables. They don't say that a run finishes, since the sampler loops until a draw is
