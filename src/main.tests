@@ -90,6 +90,14 @@ test "a bad log gets no answers, and its counts aren't repeated" with scenarios 
   })
 }
 
+test "ditto marks for an analyst don't get a count printed" with scenarios {
+  input = "analyst,count\nann,212\n\",4810\n\",37\n"
+  with_tool(() => {
+    expect run_command("- --budget 1000000 --threshold 5000 --cutoff 1", input: input)
+      == refused(1, "line 3: a quote in the analyst's name runs on into another row")
+  })
+}
+
 test "a policy that can't work is refused" with scenarios {
   (options, complaint) = each(
     ("--budget 2 --threshold 0 --cutoff 3", "--budget needs at least one millionth"),
