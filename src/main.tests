@@ -98,6 +98,26 @@ test "ditto marks for an analyst don't get a count printed" with scenarios {
   })
 }
 
+// Nothing else in these logs or their reports has a 7 in it.
+test "no two stray quotes get a count printed" with scenarios {
+  input = each(
+    "analyst,count\nann,77\nbo,77\ncy,77\n",
+    "count,analyst\r\n77,ann\r\n77,bo\r\n",
+    "note,analyst,count\na,ann,77\nb,bo,77\n",
+  )
+  with_tool(() => {
+    for second in 0..=input.size {
+      for first in 0..=second {
+        var damaged = copy input
+        damaged.insert(second, "\"")
+        damaged.insert(first, "\"")
+        result = run_command("- --budget 1 --threshold 0 --cutoff 1 --answers", input: damaged)
+        expect not (result.stdout + result.stderr).has('7')
+      }
+    }
+  })
+}
+
 test "a policy that can't work is refused" with scenarios {
   (options, complaint) = each(
     ("--budget 2 --threshold 0 --cutoff 3", "--budget needs at least one millionth"),
