@@ -6,7 +6,12 @@ import unicode
 pub data Query { line: Int, analyst: Text, count: Int }
 
 // The log holds true counts, which are sensitive, so a problem never quotes it.
-pub type Problem = bad_csv(csv.ErrorKind) | missing_column | blank_analyst | bad_count
+pub type Problem =
+  | bad_csv(csv.ErrorKind)
+  | missing_column
+  | blank_analyst
+  | runaway_analyst
+  | bad_count
 
 pub data InvalidLog { line: Int, problem: Problem }
 
@@ -16,6 +21,7 @@ InvalidLog is Shown {
       :bad_csv(kind) => "line {@line}: {kind.message()}"
       :missing_column => "line {@line}: the header needs the columns analyst and count"
       :blank_analyst => "line {@line}: the analyst is blank"
+      :runaway_analyst => "line {@line}: a quote in the analyst's name runs on into another row"
       :bad_count => "line {@line}: the count isn't a whole number that fits in 64 bits"
     }
   }
@@ -84,14 +90,19 @@ fn read_query(rows: csv.Reader, analyst_at: Size, count_at: Size) -> Query {
   require analyst_at < rows.row.size and count_at < rows.row.size
   spec name = unicode.trim(rows.row[analyst_at])
   spec number = rows.row[count_at].trim().to_int()
-  claim succeeds == (name != "" and number is not none)
+  claim succeeds == (name != "" and not spans_rows(rows.row[analyst_at]) and number is not none)
   claim if succeeds {
     result.line == rows.line and result.analyst == name and number == result.count
   }
 
   line = rows.line
+  if spans_rows(rows.row[analyst_at]) { fail InvalidLog { line, problem: :runaway_analyst } }
   analyst = unicode.trim(rows.row[analyst_at])
   if analyst.is_empty() { fail InvalidLog { line, problem: :blank_analyst } }
   count = rows.row[count_at].trim().to_int() else fail InvalidLog { line, problem: :bad_count }
   Query { line, analyst, count }
 }
+
+// Stray quotes in two rows make one cell of all that's between them, which includes a true count.
+// Names are printed, so such a cell mustn't become one.
+fn spans_rows(cell: Str) -> Bool { cell.has('\n') and cell.has(',') }

@@ -8,6 +8,13 @@ test "columns are found by name, and others are ignored" {
 
 expect parse("analyst,count\n").is_empty()
 
+test "a name can have a comma, and an ignored cell can have line breaks too" {
+  expect parse("analyst,question,count\n\"Li, Bo\",\"smokers,\nover 60\",12\n\"ann\n\",,3\n") == [
+    Query { line: 2, analyst: "Li, Bo", count: 12 },
+    Query { line: 4, analyst: "ann", count: 3 },
+  ]
+}
+
 test "a log needs its header" {
   log = each("", "ann,12\n", "analyst,total\nann,12\n")
   expect parse(log) fails InvalidLog { line: 1, problem: :missing_column }
