@@ -41,6 +41,10 @@ test "other bad rows are refused with their line" {
   }
 }
 
+test "a name that's only a direction mark is blank" {
+  expect parse("analyst,count\n\u{200E},1\n") fails InvalidLog { line: 2, problem: :blank_analyst }
+}
+
 test "every count is read back as it was written" (counts: List<Int>) {
   log = "analyst,count\n" + counts.map(count => "ann,{count}\n").join("")
   expect parse(log).map(query => query.count) == counts
