@@ -2,8 +2,15 @@
 import csv
 import unicode
 
+// A name has something to see, so that each row of the ledger says who spent it.
+pub type Name = Text where is_visible(it)
+
+fn is_visible(name: Str) -> Bool {
+  name.chars.any(c => not c.is_space() and not unicode.is_default_ignorable(c))
+}
+
 // `line` is where the query starts in the log, counted from 1.
-pub data Query { line: Int, analyst: Text, count: Int }
+pub data Query { line: Int, analyst: Name, count: Int }
 
 // The log holds true counts, which are sensitive, so a problem never quotes it.
 pub type Problem =
