@@ -28,8 +28,8 @@
 - The ledger lists analysts in the order of their first answer, even if they've spent nothing. Someone
   whose queries were all refused isn't listed.
 - Analysts' names are compared exactly, so Ann and ann are two people. A log's names are trimmed and
-  can't be blank, and a control character in one is printed as U+FFFD. An invisible direction mark,
-  such as U+200E, is compared but isn't printed, so two analysts' rows can look alike.
+  can't be blank or wholly invisible, and a control character in one is printed as U+FFFD. An invisible
+  direction mark, such as U+200E, is compared but isn't printed, so two analysts' rows can look alike.
 - A log's name can't have both a comma and a line break. That's what stray quotes in two rows make,
   and it would have a true count in it.
 - A count in a log is any whole number that fits in 64 bits, even a negative one. The header's names

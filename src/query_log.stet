@@ -97,15 +97,16 @@ fn read_query(rows: csv.Reader, analyst_at: Size, count_at: Size) -> Query {
   require analyst_at < rows.row.size and count_at < rows.row.size
   spec name = unicode.trim(rows.row[analyst_at])
   spec number = rows.row[count_at].trim().to_int()
-  claim succeeds == (name != "" and not spans_rows(rows.row[analyst_at]) and number is not none)
+  claim succeeds
+    == (is_visible(name) and not spans_rows(rows.row[analyst_at]) and number is not none)
   claim if succeeds {
     result.line == rows.line and result.analyst == name and number == result.count
   }
 
   line = rows.line
   if spans_rows(rows.row[analyst_at]) { fail InvalidLog { line, problem: :runaway_analyst } }
-  analyst = unicode.trim(rows.row[analyst_at])
-  if analyst.is_empty() { fail InvalidLog { line, problem: :blank_analyst } }
+  analyst = Name.of(unicode.trim(rows.row[analyst_at]))
+    else fail InvalidLog { line, problem: :blank_analyst }
   count = rows.row[count_at].trim().to_int() else fail InvalidLog { line, problem: :bad_count }
   Query { line, analyst, count }
 }

@@ -41,8 +41,14 @@ test "other bad rows are refused with their line" {
   }
 }
 
-test "a name that's only a direction mark is blank" {
-  expect parse("analyst,count\n\u{200E},1\n") fails InvalidLog { line: 2, problem: :blank_analyst }
+test "a name with nothing to see is blank" {
+  name = each("\u{200E}", "\u{200B}", "\u{FEFF}", "\u{3164}", "\u{200F} \u{2060}")
+  expect parse("analyst,count\n{name},1\n") fails InvalidLog { line: 2, problem: :blank_analyst }
+}
+
+test "a name that can be seen keeps its invisible characters" {
+  name = each("\u{200F}דנה", "علی\u{200C}رضا", "葛\u{E0100}")
+  expect parse("analyst,count\n{name},1\n") == [Query { line: 2, analyst: name, count: 1 }]
 }
 
 test "every count is read back as it was written" (counts: List<Int>) {
