@@ -8,6 +8,11 @@ test "columns are found by name, and others are ignored" {
 
 expect parse("analyst,count\n").is_empty()
 
+test "ignored columns can share a name, as they do after a join" {
+  log = "id,analyst,id,count\n1,ann,2,12\n"
+  expect parse(log) == [Query { line: 2, analyst: "ann", count: 12 }]
+}
+
 test "a name can have a comma, and an ignored cell can have line breaks too" {
   expect parse("analyst,question,count\n\"Li, Bo\",\"smokers,\nover 60\",12\n\"ann\n\",,3\n") == [
     Query { line: 2, analyst: "Li, Bo", count: 12 },
