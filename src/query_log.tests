@@ -13,6 +13,24 @@ test "ignored columns can share a name, as they do after a join" {
   expect parse(log) == [Query { line: 2, analyst: "ann", count: 12 }]
 }
 
+type OtherName = id | note | counts
+
+// Each column has a place, a name or none, whether that's in capitals, and a cell.
+test "other columns make no difference" (others: List<(u8, OtherName?, Bool, Text)>) {
+  var header: List<Text> = ["analyst", "count"], row: List<Text> = ["ann", "12"]
+  for (place, other, is_upper, cell) in others {
+    at = Int(place) % (header.size + 1)
+    name = other?.name else ""
+    header.insert(at, if is_upper { name.upper_ascii() } else { name })
+    row.insert(at, cell)
+  }
+
+  var log = csv.Writer.for_programs(',')
+  log.write_row(header)
+  log.write_row(row)
+  expect parse(log.take_text()) == [Query { line: 2, analyst: "ann", count: 12 }]
+}
+
 test "a name can have a comma, and an ignored cell can have line breaks too" {
   expect parse("analyst,question,count\n\"Li, Bo\",\"smokers,\nover 60\",12\n\"ann\n\",,3\n") == [
     Query { line: 2, analyst: "Li, Bo", count: 12 },
