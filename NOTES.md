@@ -33,7 +33,7 @@
 - A log's name can't have both a comma and a line break. That's what stray quotes in two rows make,
   and it would have a true count in it.
 - A count in a log is any whole number that fits in 64 bits, even a negative one. The header's names
-  can be in any case.
+  can be in any case, and only `analyst` and `count` can't be repeated.
 - One bad row refuses the whole log, before any query is answered. The message gives the line, and
   never what's on it.
 - Reaching the cutoff isn't an error, so the command still exits with 0.

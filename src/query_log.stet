@@ -34,19 +34,23 @@ InvalidLog is Shown {
   }
 }
 
+// How many cells each row has, and which two of them are read.
+data Columns { size: Size, analyst_at: Size, count_at: Size }
+  where analyst_at < size and count_at < size
+
 // Returns all the queries or fails, so that no budget is spent on a log that turns out to be bad.
 pub fn parse(text: Str) -> List<Query> {
   claim never panics
 
-  // The rows are those of `text`, and the columns are the ones with the right names.
-  claim before csv.named_reader(source, _, _) { source == text }
-  claim before read_queries(rows, analyst_at, count_at) {
-    rows.names.get(analyst_at) == "analyst" and rows.names.get(count_at) == "count"
+  // The rows are those of `text`, and the columns are the ones that its header gives.
+  claim before csv.reader(source, _) { source == text }
+  claim before read_queries(rows, columns) {
+    last read_header(advanced) returned found and identical(rows, advanced) and columns == found
   }
 
   // No row is skipped before the queries are read, and none is dropped after.
-  claim never uses csv.Reader.next except [csv.named_reader, read_queries]
-  claim read_queries.calls.size <= 1
+  claim never uses csv.Reader.next except [read_header, read_queries]
+  claim read_header.calls.size <= 1 and read_queries.calls.size <= 1
   claim if succeeds { last read_queries returned queries and result == queries }
 
   read_rows(text) catch csv.ParseError(e) {
@@ -54,25 +58,55 @@ pub fn parse(text: Str) -> List<Query> {
   }
 }
 
+// csv.named_reader won't do, since it refuses a repeated name even among the ignored columns.
 fn read_rows(text: Str) -> List<Query> {
-  var rows = csv.named_reader(text, ',')
-  rows.rename_columns(name => name.trim().lower_ascii())
-  (some(analyst_at), some(count_at)) = (rows.names.find("analyst"), rows.names.find("count"))
-    else fail InvalidLog { line: rows.line, problem: :missing_column }
-
-  read_queries(edit rows, analyst_at, count_at)
+  var rows = csv.reader(text, ',')
+  columns = read_header(edit rows)
+  read_queries(edit rows, columns)
 }
 
-fn read_queries(edit rows: csv.Reader, analyst_at: Size, count_at: Size) -> List<Query> {
-  require analyst_at < rows.names.size and count_at < rows.names.size
+fn read_header(edit rows: csv.Reader) -> Columns {
+  claim csv.Reader.next.calls.size == 1
+  claim if succeeds {
+    result.size == rows.row.size
+      and is_heading(rows.row[result.analyst_at], "analyst")
+      and is_heading(rows.row[result.count_at], "count")
+  }
 
+  if not rows.next() {
+    fail InvalidLog { line: rows.line, problem: :missing_column }
+  }
+
+  analyst_at = find_column(rows, "analyst")
+  count_at = find_column(rows, "count")
+  Columns { size: rows.row.size, analyst_at, count_at }
+}
+
+// Finds the one cell of the current row that has this name.
+fn find_column(rows: csv.Reader, name: Str) -> Size {
+  claim if succeeds {
+    result < rows.row.size and is_heading(rows.row[result], name)
+  }
+
+  line = rows.line
+  at = rows.row.find_where(cell => is_heading(cell, name))
+    else fail InvalidLog { line, problem: :missing_column }
+  if rows.row[at + 1..].any(cell => is_heading(cell, name)) {
+    fail InvalidLog { line, problem: :bad_csv(:duplicate_column) }
+  }
+
+  at
+}
+
+fn is_heading(cell: Str, name: Str) -> Bool { cell.trim().equals_no_case_ascii(name) }
+
+fn read_queries(edit rows: csv.Reader, columns: Columns) -> List<Query> {
   // Each row that's left makes one query, and all of them are returned in order.
-  claim before read_query(current, analyst_column, count_column) {
+  claim before read_query(current, used) {
     last csv.Reader.next(advanced) returned true
       and identical(current, advanced)
       and csv.Reader.next.calls.size == read_query.calls.size + 1
-      and analyst_column == analyst_at
-      and count_column == count_at
+      and used == columns
   }
 
   claim if succeeds {
@@ -86,28 +120,34 @@ fn read_queries(edit rows: csv.Reader, analyst_at: Size, count_at: Size) -> List
     invariant csv.Reader.next.calls.size == queries.size and read_query.calls.size == queries.size
     invariant queries == read_query.calls.filter_map(call => call.result)
 
-    queries.push(read_query(rows, analyst_at, count_at))
+    if rows.row.size != columns.size {
+      fail InvalidLog { line: rows.line, problem: :bad_csv(:wrong_cell_count) }
+    }
+
+    queries.push(read_query(rows, columns))
   }
 
   queries
 }
 
 // Reads the current row. The count has to be just what's written there, as the noise assumes.
-fn read_query(rows: csv.Reader, analyst_at: Size, count_at: Size) -> Query {
-  require analyst_at < rows.row.size and count_at < rows.row.size
-  spec name = unicode.trim(rows.row[analyst_at])
-  spec number = rows.row[count_at].trim().to_int()
-  claim succeeds
-    == (is_visible(name) and not spans_rows(rows.row[analyst_at]) and number is not none)
+fn read_query(rows: csv.Reader, columns: Columns) -> Query {
+  require rows.row.size == columns.size
+  spec cell = rows.row[columns.analyst_at]
+  spec name = unicode.trim(cell)
+  spec number = rows.row[columns.count_at].trim().to_int()
+  claim succeeds == (is_visible(name) and not spans_rows(cell) and number is not none)
   claim if succeeds {
     result.line == rows.line and result.analyst == name and number == result.count
   }
 
   line = rows.line
-  if spans_rows(rows.row[analyst_at]) { fail InvalidLog { line, problem: :runaway_analyst } }
-  analyst = Name.of(unicode.trim(rows.row[analyst_at]))
+  analyst_cell = rows.row[columns.analyst_at]
+  count_cell = rows.row[columns.count_at]
+  if spans_rows(analyst_cell) { fail InvalidLog { line, problem: :runaway_analyst } }
+  analyst = Name.of(unicode.trim(analyst_cell))
     else fail InvalidLog { line, problem: :blank_analyst }
-  count = rows.row[count_at].trim().to_int() else fail InvalidLog { line, problem: :bad_count }
+  count = count_cell.trim().to_int() else fail InvalidLog { line, problem: :bad_count }
   Query { line, analyst, count }
 }
 

@@ -53,12 +53,12 @@ test "a count has to be a whole number" {
 
 test "other bad rows are refused with their line" {
   expect parse("analyst,count\n ,1\n") fails InvalidLog { line: 2, problem: :blank_analyst }
-  expect parse("analyst,count\nann,1,000\n") fails InvalidLog {
+  expect parse("analyst,count\n{each("ann,1,000", "ann")}\n") fails InvalidLog {
     line: 2,
     problem: :bad_csv(:wrong_cell_count),
   }
 
-  expect parse("analyst,count,Count\n") fails InvalidLog {
+  expect parse("analyst,count,{each("Count", " analyst")}\n") fails InvalidLog {
     line: 1,
     problem: :bad_csv(:duplicate_column),
   }
