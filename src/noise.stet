@@ -11,23 +11,35 @@ pub fn laplace(scale: Scale) -> Int uses Random {
   // since an output that one count can cause and its neighbor can't would lose all privacy.
   claim before geometric(drawn_scale) { drawn_scale == scale.numerator }
   claim last geometric returned drawn and result.abs() == drawn / scale.denominator
-  claim last Random.below(sides) returned coin and sides == 2 and (coin == 1) == (result < 0)
+  claim last flip_coin returned is_negative and is_negative == (result < 0)
+
+  // Each draw gets one flip, since a second chance would favor one sign.
+  claim never uses Random except [geometric, flip_coin]
+  claim before flip_coin() { geometric.calls.size == flip_coin.calls.size + 1 }
+  claim flip_coin.calls.size == geometric.calls.size
 
   // Only a negative zero is drawn again.
   claim before geometric(_) {
     not geometric called
       or (last geometric returned drawn
         and drawn < scale.denominator
-        and last Random.below returned 1)
+        and last flip_coin returned true)
   }
 
   loop {
     magnitude = geometric(scale.numerator) / scale.denominator
-    if Random.below(2) == 0 { return magnitude }
+    if not flip_coin() { return magnitude }
 
     // Zero would be twice as likely as it should be if both signs could give it.
     if magnitude != 0 { return -magnitude }
   }
+}
+
+fn flip_coin() -> Bool {
+  claim Random.below.calls.size == 1
+  claim last Random.below(sides) returned side and sides == 2 and result == (side == 1)
+
+  Random.below(2) == 1
 }
 
 // Returns each k from 0 up with a probability in proportion to exp(-k / scale). It draws k's
@@ -41,11 +53,15 @@ fn geometric(scale: Int) -> Int {
       numerator == 1 and denominator == 1
     } else {
       denominator == scale
-        and last Random.below(limit) returned drawn
+        and last uniform(limit) returned drawn
         and limit == scale
         and drawn == numerator
     }
   }
+
+  // No draw is thrown away untested, which could leave some remainders impossible.
+  claim never uses Random except [uniform, exp_chance]
+  claim before uniform(_) { uniform.calls.size == exp_chance.calls.size }
 
   claim exp_chance(result % scale, scale) returned true
 
@@ -54,13 +70,23 @@ fn geometric(scale: Int) -> Int {
   claim before exp_chance(_, _) { not exp_chance(1, 1) returned false }
   claim exp_chance(1, 1) returned false
 
-  var remainder = Random.below(scale)
-  while not exp_chance(remainder, scale) { remainder = Random.below(scale) }
+  var remainder = uniform(scale)
+  while not exp_chance(remainder, scale) { remainder = uniform(scale) }
 
   var quotient = 0
   while exp_chance(1, 1) { quotient += 1 }
 
   quotient * scale + remainder
+}
+
+// The draws for a remainder go through here, so that claims can tell them from exp_chance's.
+fn uniform(limit: Int) -> Int {
+  require limit >= 1
+  claim Random.below.calls.size == 1
+  claim Random.below(limit) returned result
+  claim 0 <= result < limit
+
+  Random.below(limit)
 }
 
 // Returns true with probability exp(-numerator / denominator).
