@@ -36,6 +36,7 @@ fn main() -> u8 {
   claim never uses Gate.ask except [replay.run]
 
   // A valid log always gets its report, which is about that replay.
+  claim never panics except [noise.geometric, noise.exp_chance]
   claim after query_log.parse(_) returned _ { io.write_stdout called }
   claim (result == 0) == io.write_stdout returned _
   claim before report.answers(queries, given) {
