@@ -10,6 +10,17 @@
   the total spent. It's still within the budget.
 - **Can one person move a query's value by more than 1?** The spec's only example is a count, so the
   noise is sized for counts. Any other value has to be scaled down first.
+- **Can analysts time the gate?** It assumes that they can't. A typical draw of noise takes about
+  0.2 microseconds, and one of eight times the scale about 0.6, so timing hints at the noisy threshold.
+  A service that lets them should send each answer after a fixed delay.
+- **Should every query have to be one whole line?** Here an ignored cell can have line breaks, as a
+  question in SQL might, and the last line needs no ending. So stray quotes in two rows of an ignored
+  column join them into one query, with the first analyst and the last count, and a log that's cut off
+  inside its last count is read with the shorter number. Neither gets a warning. Refusing them would
+  also refuse some valid CSV.
+- **Are names that look alike one analyst?** Here they aren't. An accent that's typed in two ways, or
+  an invisible mark such as U+200E, splits someone's spending between two rows that look the same. The
+  total is still right. Merging them would mean choosing which differences count, such as case.
 
 ## Rules that must always hold
 1. The analysts' ledgers add up to the total spent.
@@ -28,8 +39,7 @@
 - The ledger lists analysts in the order of their first answer, even if they've spent nothing. Someone
   whose queries were all refused isn't listed.
 - Analysts' names are compared exactly, so Ann and ann are two people. A log's names are trimmed and
-  can't be blank or wholly invisible, and a control character in one is printed as U+FFFD. An invisible
-  direction mark, such as U+200E, is compared but isn't printed, so two analysts' rows can look alike.
+  can't be blank or wholly invisible, and a control character in one is printed as U+FFFD.
 - A log's name can't have both a comma and a line break. That's what stray quotes in two rows make,
   and it would have a true count in it.
 - A count in a log is any whole number that fits in 64 bits, even a negative one. The header's names

@@ -48,6 +48,9 @@ fn main() {
 }
 ```
 
+To use it from another project, run `stet add DIR/src team/gate`, where DIR is this folder. Then put
+`may use Random` below its entry in package.stet, and import `team/gate`.
+
 A policy needs a budget of at least one millionth for each positive answer, which is checked when it's
 made.
 
@@ -68,15 +71,16 @@ made.
 
 **Proved of the command,** for every log:
 - It makes at most one gate, with the budget, threshold and cutoff in its options.
-- Each row from the CSV reader becomes one query, with the analyst and the count that are written
-  there. Parsing can't panic.
+- Each row that the CSV reader finds after the header becomes one query, with the analyst and the
+  count that are written there.
 - The gate is asked each query once, in order and unchanged, until it closes. It's asked nothing else,
   and each analyst is charged for just their own positive answers.
 - Once a log is accepted, the command prints that replay's report and nothing else, or else an error
   if the write fails. The report's tables have each analyst's spending, and with `--answers`, each
   query's own answer.
-- Given the same answers and ledger, the report is the same whatever the noisy threshold and the true
-  counts are.
+- Given the same names, answers and ledger, the report is the same whatever the noisy threshold and
+  the true counts are.
+- It can't panic, except in the sampler.
 
 These proofs start from what the libraries for options, files and CSV return, and end at the rows that
 are laid out as tables. They don't say that a run finishes, since the sampler loops until a draw is
@@ -96,11 +100,12 @@ accepted.
   and that model's privacy loss with the budget.
 - That the command reads its options and the right file, finds the header's columns and accepts every
   valid log, and that its error messages repeat no count.
+- That two stray quotes in a log can't make a count part of a name, which would print it.
 - The report's layout, and the totals in its last three lines. A test compares the whole report with a
   simple model's.
 
 **Checked at run time:** overflow in the sampler, which would take over a billion lucky draws in a row.
 
-**Not covered:** the time that an answer takes, which depends a little on the noise. Nor is a caller of
-the library that replaces the `Random` port with numbers that it can predict, or that makes a second
-gate for the same data.
+**Not covered:** the time that an answer takes. Larger noise takes longer to draw, so someone who can
+time a call closely learns something about the noise. Nor is a caller of the library that replaces the
+`Random` port with numbers that it can see or predict, or that makes a second gate for the same data.
