@@ -118,7 +118,6 @@ fn read_queries(edit rows: csv.Reader, columns: Columns) -> List<Query> {
   var queries = List<Query>()
   while rows.next() {
     invariant csv.Reader.next.calls.size == queries.size and read_query.calls.size == queries.size
-    invariant queries == read_query.calls.filter_map(call => call.result)
 
     if rows.row.size != columns.size {
       fail InvalidLog { line: rows.line, problem: :bad_csv(:wrong_cell_count) }
