@@ -1,28 +1,14 @@
 # Notes
 
 ## Open questions
-- **Should a replay be repeatable?** Here it isn't. Whoever knew a seed could work out the noisy
-  threshold, so there's none, and each run draws fresh noise. Each run is also a new gate with a whole
-  budget: publishing two runs on the same data costs both budgets.
-- **Should the round that's still open be in the ledger?** The spec says that answers below the
-  threshold cost nothing, so it isn't. A run of them does reveal a little, which the share of the next
-  positive answer covers. So while the gate is open, the true loss can be up to one share more than
-  the total spent. It's still within the budget.
-- **Can one person move a query's value by more than 1?** The spec's only example is a count, so the
-  noise is sized for counts. Any other value has to be scaled down first.
-- **Can analysts time the gate?** It assumes that they can't. A typical draw of noise takes about
-  0.2 microseconds, and one of eight times the scale about 0.6, so timing hints at the noisy threshold.
-  A service that lets them should send each answer after a fixed delay.
-- **Should every query have to be one whole line?** Here an ignored cell can have line breaks, as a
-  question in SQL might, and the last line needs no ending. So stray quotes in two rows of an ignored
-  column join them into one query, with the first analyst and the last count, and a log that's cut off
-  inside its last count is read with the shorter number. Neither gets a warning. Refusing them would
-  also refuse some valid CSV.
-- **Are names that look alike one analyst?** Here they aren't. An accent that's typed in two ways, or
-  an invisible mark such as U+200E, splits someone's spending between two rows that look the same. The
-  total is still right. Merging them would mean choosing which differences count, such as case.
+- **Should opening a kept gate twice be refused?** The ticket says that a caller can't hold two gates
+  that spend the same kept budget. Here a second `open` succeeds, but it's the same gate: each query
+  takes its turn at the file, so nothing can be spent twice. Refusing it would shut the command out for
+  as long as a service has the gate open.
 
 ## Rules that must always hold
+For a kept gate, these cover its whole life.
+
 1. The analysts' ledgers add up to the total spent.
 2. The total spent never goes over the budget.
 3. An answer below the threshold costs nothing. A positive answer costs one fixed share, and only the
@@ -31,15 +17,34 @@
 5. No answer is given once the cutoff is reached, and every query is answered until then.
 6. The noisy threshold never appears in output or logs.
 7. There's enough noise that the answers give away no more privacy than the budget allows.
+8. However runs are repeated, overlapped or killed, every positive answer that anyone has seen is paid
+   for in the kept gate, and nothing gives spending back.
+9. Stopping and continuing a gate changes nothing about it.
+10. A gate's file holds no true count, only its owner can read it, and no message repeats what's in it.
+    The library never gives a caller the noisy threshold, or a second copy of a kept budget.
+11. A failure to save doesn't give an answer away.
 
 ## Other rules
+- There's no seed, since whoever knew it could work out the noisy threshold. So a replay can't be
+  repeated.
+- The round that's still open isn't in the ledger. Its answers below the threshold do reveal a little,
+  so while the gate is open, the true loss can be up to one share more than the total spent. It's still
+  within the budget.
+- The noise is sized for counts. A value that one person can move by more than 1 has to be scaled down
+  first.
+- Timing isn't covered. A service whose analysts can time it should send each answer after a fixed
+  delay.
+- Valid CSV is read as it stands, with no warning. So stray quotes in two rows of an ignored column
+  join them into one query, and a log that's cut off inside its last count is read with the shorter
+  number.
 - A share is rounded down to a whole millionth, and what's left of the budget is never spent.
 - A noisy count that ties with the noisy threshold is below it.
 - The last positive answer redraws the threshold too, though nothing is compared with it.
 - The ledger lists analysts in the order of their first answer, even if they've spent nothing. Someone
   whose queries were all refused isn't listed.
-- Analysts' names are compared exactly, so Ann and ann are two people. A log's names are trimmed and
-  can't be blank or wholly invisible, and a control character in one is printed as U+FFFD.
+- Analysts' names are compared exactly, so Ann and ann are two people, and so are names that only look
+  alike. A log's names are trimmed and can't be blank or wholly invisible, and a control character in
+  a name is printed as U+FFFD.
 - A log's name can't have both a comma and a line break. That's what stray quotes in two rows make,
   and it would have a true count in it.
 - A count in a log is any whole number that fits in 64 bits, even a negative one. The header's names
@@ -47,3 +52,13 @@
 - One bad row refuses the whole log, before any query is answered. The message gives the line, and
   never what's on it.
 - Reaching the cutoff isn't an error, so the command still exits with 0.
+- The log is checked before the gate's file is looked at, so if both are wrong, the exit code is the
+  log's.
+- A gate's file that's there but can't be read, or that's a folder or a pipe, gives exit 4.
+- A log that has only its header only reads a kept gate. Any query saves it, even one that's refused,
+  so a closed gate on a full disk gives exit 4.
+- A run waits for its turn for as long as it takes. One that only reads doesn't wait.
+- After a failed save, the gate is as it was before or as it would have been after. So an answer that
+  nobody saw may have been paid for.
+- A saved file has room for each analyst in the run that closed the gate, even those who were refused,
+  so that its size doesn't depend on the answers.
