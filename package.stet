@@ -8,8 +8,10 @@ limits src/main.stet
   only src/noise may use Random
   only src/threshold may use src/noise.stet
   only src/gate may use src/threshold.draw, src/threshold.NoisyThreshold.is_exceeded_by
+  only src/gate may use src/threshold.NoisyThreshold.level_to_save, src/threshold.restore
+  only src/gate may use src/gate.Gate.to_saved, src/gate.Gate.restore
   only src/main may use Console, Stdout, Log except LogLine
   only src/main, src/query_log may use LogLine
 
   // Any other function there might hand out the noisy threshold, so making one pub isn't enough.
-  only src/threshold may use src/threshold.stet except src/threshold.draw, src/threshold.NoisyThreshold.is_exceeded_by
+  only src/threshold may use src/threshold.stet except src/threshold.draw, src/threshold.NoisyThreshold.is_exceeded_by, src/threshold.NoisyThreshold.level_to_save, src/threshold.restore

@@ -15,6 +15,8 @@ import ./threshold { NoisyThreshold }
 // A comparison that skipped `ask` would be a free answer, even after the cutoff.
 claim never uses NoisyThreshold.is_exceeded_by except [Gate.ask]
 claim never uses threshold.draw except [Gate.new, Gate.ask]
+claim never uses NoisyThreshold.level_to_save except [Gate.to_saved]
+claim never uses threshold.restore except [Gate.restore]
 
 pub type Share = threshold.Share
 pub type Cutoff = Int where it >= 1
@@ -129,4 +131,30 @@ pub fn Gate.ask(edit self, analyst: Str, count: Int) -> Answer fails Closed uses
   @positives += 1
   @noisy = threshold.draw(@policy.threshold, @policy.share())
   :above
+}
+
+// All that a gate remembers, including its noisy threshold. It's only for a gate's file: anyone
+// else could read the threshold from it, or restore it twice and spend the budget again.
+internal data SavedGate { policy: Policy, ledger: Ledger, positives: Int, level: i128 }
+  where 0 <= positives <= policy.cutoff
+    and ledger.budget == policy.budget
+    and ledger.total == positives * policy.share()
+
+internal fn Gate.to_saved(self) -> SavedGate uses nothing {
+  SavedGate {
+    policy: @policy,
+    ledger: @ledger,
+    positives: @positives,
+    level: @noisy.level_to_save(),
+  }
+}
+
+internal fn Gate.restore(take saved: SavedGate) -> Gate uses nothing {
+  SavedGate { policy, ledger, positives, level } = take saved
+  Gate { policy, ledger, positives, noisy: threshold.restore(level, policy.share()) }
+}
+
+// Stopping and continuing a gate changes nothing about it.
+pub proof fn restoring_changes_nothing(stopped: Gate) {
+  claim identical(Gate.restore(stopped.to_saved()), stopped)
 }

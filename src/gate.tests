@@ -55,3 +55,17 @@ test "matches a simple model" (queries: List<(Analyst, Bool)>, cutoff: SmallCuto
   expect gate.ledger.total == gate.ledger.by_analyst.values().sum()
   expect gate.ledger.total <= budget
 }
+
+test "a restored gate has the same policy, ledger and noisy threshold" {
+  var stopped = Gate(Policy { budget: 3, threshold: 0, cutoff: 3 })
+  expect stopped.ask("cy", far_below) == :below
+  expect stopped.ask("ann", far_above) == :above
+
+  draws = Random.below.calls.size
+  restored = Gate.restore(stopped.to_saved())
+  expect Random.below.calls.size == draws
+  expect restored.policy == stopped.policy and restored.positives == 1
+  expect restored.ledger.by_analyst.keys() == ["cy", "ann"] and restored.ledger == stopped.ledger
+  expect restored.noisy.level_to_save() == stopped.noisy.level_to_save()
+  expect restored.noisy.share == 1
+}

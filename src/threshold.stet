@@ -1,5 +1,5 @@
-// The noisy threshold. It's sealed, so only this module can look at it, and all that leaves here is
-// one Bool for each comparison.
+// The noisy threshold. It's sealed, so only this module can look at it. All that leaves here is one
+// Bool for each comparison, and the level that a kept gate saves in its file.
 //
 // The noise is that of AboveThreshold, algorithm 1 in Dwork and Roth, "The Algorithmic Foundations
 // of Differential Privacy". Comparing counts with one threshold, up to and including the first that
@@ -40,4 +40,12 @@ pub fn NoisyThreshold.is_exceeded_by(self, count: Int) -> Bool uses Random {
 
   offset = noise.laplace(Scale { numerator: 4 * one_epsilon, denominator: @share })
   i128(count) + offset > @unsealed()
+}
+
+// This breaks the seal, so package.stet only lets it lead to a gate's file.
+pub fn NoisyThreshold.level_to_save(self) -> i128 { @unsealed() }
+
+// Seals a saved level again. It draws no noise.
+pub fn restore(level: i128, share: Share) -> NoisyThreshold uses nothing {
+  NoisyThreshold { level: Hidden(level), share }
 }

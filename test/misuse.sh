@@ -11,10 +11,10 @@ cp "$project/package.stet" "$work"
 cp "$project"/src/*.stet "$work/src"
 cd "$work"
 
-# Checks a new module that has the function $1.
+# Checks a new program that has the function $1. The limits in package.stet only bind a program.
 compiles() {
   printf '%s\n' 'import ./gate { Gate }' 'import ./threshold { NoisyThreshold }' "pub $1" \
-    > src/caller.stet
+    'fn main() {}' > src/caller.stet
   stet check src/caller.stet > report 2>&1
 }
 
@@ -44,3 +44,9 @@ rejected not-public 'fn use(n: NoisyThreshold) -> i128 { n.unsealed() }'
 rejected private-field 'fn use(n: NoisyThreshold) { _ = n.level }'
 rejected not-printable 'fn use(n: NoisyThreshold) -> Text { "{n}" }'
 rejected not-comparable 'fn use(a: NoisyThreshold, b: NoisyThreshold) -> Bool { a == b }'
+
+# What saves and restores a gate would allow both, so it's closed to callers.
+rejected over-limits 'fn use(n: NoisyThreshold) -> i128 { n.level_to_save() }'
+rejected over-limits 'fn use() -> NoisyThreshold { threshold.restore(0, 1) }'
+rejected over-limits 'fn use(g: Gate) -> i128 { g.to_saved().level }'
+rejected over-limits 'fn use(s: gate.SavedGate) -> Gate { Gate.restore(s) }'
