@@ -9,6 +9,7 @@
 // and ends with a positive answer.
 pub module
 
+import bytes { Bytes }
 import ./ledger { Ledger, Millionths }
 import ./threshold { NoisyThreshold }
 
@@ -139,6 +140,8 @@ internal data SavedGate { policy: Policy, ledger: Ledger, positives: Int, level:
   where 0 <= positives <= policy.cutoff
     and ledger.budget == policy.budget
     and ledger.total == positives * policy.share()
+
+SavedGate is Bytes { is_saved = true }
 
 internal fn Gate.to_saved(self) -> SavedGate uses nothing {
   SavedGate {

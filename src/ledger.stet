@@ -1,6 +1,7 @@
 // What each analyst has spent of a privacy budget.
 pub module
 
+import bytes { Bytes }
 import maps
 
 // An amount of privacy loss, in millionths of epsilon.
@@ -16,6 +17,8 @@ pub type Ledger {
 }
   claim maps.sum(@by_analyst, spent => spent) == @total
   claim @total <= @budget
+
+pub Ledger is Bytes
 
 pub fn Ledger.new(budget: Millionths) -> Ledger {
   claim result.budget == budget and result.total == 0 and result.by_analyst.size == 0
