@@ -35,7 +35,7 @@ pub fn Policy.share(self) -> Share {
 pub type Answer = below | above
 
 // The cutoff has been reached.
-pub type Closed {}
+pub data Closed {}
 
 // A Gate is unique because a copy could spend the same budget again. test/misuse.sh checks that.
 pub unique type Gate {

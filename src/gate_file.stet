@@ -5,7 +5,8 @@
 // The size shows any cut, and the CRC any changed byte.
 import bytes
 import crc
-import ./gate { Gate, SavedGate }
+import io
+import ./gate { Gate, Policy, SavedGate }
 
 const signature = "query-gate 1\n"
 const number_size = 8
@@ -21,6 +22,58 @@ pub type Damaged {}
 
 Damaged is Shown {
   fn text(self) -> LogLine { "the gate's file is damaged, or isn't a gate" }
+}
+
+// Makes a gate, lets `ask` put these analysts' queries to it, and saves it. Returns the gate and
+// the answers once they're on disk. It fails with :exists if the name is taken.
+pub fn create<Answers: Owned>(
+  path: Path,
+  policy: Policy,
+  analysts: Set<Str>,
+  ask: fn(edit Gate) -> Answers,
+) -> (Gate, Answers) fails io.Error {
+  var kept = Gate(policy)
+  size = size_after(kept, analysts)
+  answers = ask(edit kept)
+  io.save_new_private(path, encode(kept, size))
+  (kept, answers)
+}
+
+// Does the same with the gate that's in the file, while other updates wait. It fails with :missing
+// if there's none. If some other program changes the file meanwhile, it drops the answers and
+// starts over.
+pub fn update<Answers: Owned>(
+  path: Path,
+  analysts: Set<Str>,
+  ask: readonly fn(edit Gate) -> Answers,
+) -> (Gate, Answers) fails io.Error | Damaged {
+  var outcome: (Gate, Answers)? = none
+
+  // Unlike io.update, this writes even the same bytes again. So an answer below the threshold fails
+  // to be saved whenever a positive one would.
+  io.update_private(path, f: contents => {
+    var kept = decode(contents else fail io.error(path, :missing))
+    size = size_after(kept, analysts)
+    answers = ask(edit kept)
+    updated = encode(kept, size)
+    outcome = (kept, answers)
+    updated
+  })
+
+  outcome else panic("an update that succeeds has read the gate")
+}
+
+// Returns the gate only to be looked at, since nothing would save its answers.
+pub fn load(path: Path) -> Gate fails io.Error | Damaged {
+  // A pipe or a device might never end.
+  stat = io.stat(path) else fail io.error(path, :missing)
+  if stat.kind is not :file { fail Damaged {} }
+  kept = decode(io.read(path))
+
+  // The run that saved this may not have synced its name yet, and a power cut would then take back
+  // spending that has been shown.
+  io.sync_parent(path)
+  kept
 }
 
 // The size that the file will have once these analysts have asked their queries. It's settled

@@ -1,0 +1,46 @@
+// A gate that's kept in a file, so that it outlasts a run. The command's --gate uses the same
+// files.
+//
+//     counts = KeptGate.open(path)
+//     answer = counts.ask("ann", 250) catch Closed { return }
+//     spent = counts.ledger().spent_by("ann")
+pub module
+
+import io
+import ./gate { Answer, Closed, Policy }
+import ./gate_file
+import ./ledger { Ledger }
+
+pub type Damaged = gate_file.Damaged
+
+// This remembers nothing of the gate, and each call goes to the file. So any number of them, in any
+// tasks or processes, are one gate with one budget.
+pub type KeptGate { path: Path }
+
+// Fails with :exists if something already has that name.
+pub fn KeptGate.create(path: Path, policy: Policy) -> KeptGate fails io.Error
+    uses Clock, Log, Random, Timer, files {
+  _ = gate_file.create(path, policy, Set(), (edit _) => {})
+  KeptGate { path }
+}
+
+// Fails with :missing if there's no such file.
+pub fn KeptGate.open(path: Path) -> KeptGate fails io.Error | Damaged uses files {
+  _ = gate_file.load(path)
+  KeptGate { path }
+}
+
+// Answers as Gate.ask does, once the answer is on disk. If it can't be saved, there's no answer.
+pub fn KeptGate.ask(self, analyst: Str, count: Int) -> Answer fails Closed | io.Error | Damaged
+    uses Clock, Log, Random, Timer, files {
+  (_, answer) = gate_file.update<Answer?>(@path, Set.of([analyst]), (edit kept) => {
+    kept.ask(analyst, count) catch Closed { none }
+  })
+
+  answer else fail Closed {}
+}
+
+// What has been spent so far, by this caller and all the others.
+pub fn KeptGate.ledger(self) -> Ledger fails io.Error | Damaged uses files {
+  gate_file.load(@path).ledger
+}

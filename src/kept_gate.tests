@@ -1,0 +1,125 @@
+import clock { FakeRandom }
+import sim
+import system { FakeDisk }
+import tasks
+
+with Random = FakeRandom.new(), Fs, Disk, FileInfo, FileControl = FakeDisk.new()
+
+// No noise will carry a count of 0 or 1000000 across this threshold.
+const policy = Policy { budget: 1_000_000, threshold: 1000, cutoff: 3 }
+const high = 1_000_000
+
+test "a gate that's opened again goes on where it stopped" {
+  first = KeptGate.create("g", policy)
+  expect first.ask("cy", 0) == :below
+  expect first.ask("ann", high) == :above
+
+  second = KeptGate.open("g")
+  expect second.ledger().total == 333_333
+  expect second.ask("bo", high) == :above
+
+  // The two share one budget.
+  expect first.ask("ann", high) == :above
+  expect second.ask("di", each(0, high)) fails Closed {}
+  expect first.ledger().by_analyst.keys() == ["cy", "ann", "bo"]
+  expect first.ledger().by_analyst.values() == [0, 666_666, 333_333]
+}
+
+test "a gate is never made over another, or by opening it" {
+  expect KeptGate.open("g") fails io.Error { reason: :missing, .. }
+  kept = KeptGate.create("g", policy)
+  expect kept.ask("ann", high) == :above
+  expect KeptGate.create("g", policy) fails io.Error { reason: :exists, .. }
+  expect kept.ledger().total == 333_333
+
+  io.remove("g")
+  expect kept.ask("ann", high) fails io.Error { reason: :missing, .. }
+  expect Fs.files.size == 0
+}
+
+test "a damaged gate is refused and left alone" {
+  kept = KeptGate.create("g", policy)
+  io.save("g", "analyst,count\n")
+  expect KeptGate.open("g") fails Damaged {}
+  expect kept.ask("ann", high) fails Damaged {}
+  expect kept.ledger() fails Damaged {}
+  expect io.read_text("g") == "analyst,count\n"
+}
+
+test "how much room the disk has decides whether there's an answer, and the count doesn't" {
+  analyst = each("ann", "someone new")
+  var was_saved = Set<Bool>()
+  for room in 0..400 {
+    outcomes = [0, high].map(count => {
+      Fs.free_bytes = 1_000_000
+      io.remove("g")
+      kept = KeptGate.create("g", policy)
+      _ = kept.ask("ann", 0)
+      Fs.free_bytes = room
+      _ = kept.ask(analyst, count) catch io.Error { reason: :full, .. } { return false }
+      true
+    })
+
+    expect outcomes[0] == outcomes[1]
+    was_saved.add(outcomes[0])
+  }
+
+  expect was_saved.size == 2
+}
+
+test "tasks that ask at once take turns" {
+  kept = KeptGate.create("g", policy)
+  was_answered = simulate(only: [], () => tasks.map_index(5, at => {
+    (kept.ask("analyst {at}", high) catch Closed { return false }) is :above
+  }))
+
+  expect was_answered.count(it => it) == 3
+  for at, is_paid in was_answered {
+    expect kept.ledger().spent_by("analyst {at}") == if is_paid { 333_333 } else { 0 }
+  }
+}
+
+// What the analysts have been shown, which outlasts a crash.
+port Screen {
+  positive()
+  ledger(total: Int)
+}
+
+shared type Audience { positives: Int = 0, total: Int = 0 }
+
+Audience is Screen {
+  fn positive(edit self) { @positives += 1 }
+
+  fn ledger(edit self, total: Int) {
+    expect total >= @total
+    @total = total
+  }
+}
+
+fn look_and_ask() {
+  kept = KeptGate.open("g")
+  Screen.ledger(kept.ledger().total)
+  if kept.ask("ann", high) is :above { Screen.positive() }
+}
+
+test "whatever fails, all that was shown has been paid for" with Screen = Audience {} {
+  _ = KeptGate.create("g", policy)
+  simulate(() => sim.with_crashes(() => {
+    look_and_ask() catch _ {}
+  }))
+
+  Disk.restart(Sim.below(9))
+  total = KeptGate.open("g").ledger().total
+  expect total >= Screen.positives * 333_333 and total >= Screen.total
+}
+
+test "a ledger that was shown survives a power cut, even if its save had failed" {
+  kept = KeptGate.create("g", policy)
+  Fs.failing_changes = [each(0..8)]
+  _ = kept.ask("ann", high) catch io.Error(_) { :below }
+  Fs.failing_changes = []
+  shown = kept.ledger().total
+
+  Disk.restart(each(0..10))
+  expect kept.ledger().total == shown
+}
