@@ -1,31 +1,63 @@
-// Replays a query log through a new gate, and prints the ledger.
+// Replays a query log through a new gate or a kept one, and prints the ledger.
 import cli
 import io
-import ./gate { Cutoff, Gate, Policy }
+import ./gate { Answer, Cutoff, Gate, Policy }
+import ./gate_file { Damaged }
 import ./ledger { Millionths }
-import ./query_log { InvalidLog }
+import ./query_log { InvalidLog, Query }
 import ./replay
 import ./report
 
-// Replays a query log through a sparse vector gate, and prints what each analyst spent.
+// Replays a query log through a sparse vector gate, and prints what each analyst spent. It needs
+// LOG,
+// --budget, --threshold and --cutoff, unless the gate is kept with --gate. Then all three options
+// make a new gate, none of them continues one, and LOG can be left out.
 data Options {
-  log: cli.FileOrDash,  // CSV with the columns analyst and count, or - for standard input
-  budget: Millionths,   // the privacy budget, in millionths of epsilon
-  threshold: Int,       // a count that's over this gets a positive answer, give or take the noise
-  cutoff: Cutoff,       // how many positive answers close the gate
-  answers: Bool,        // also print each query's answer
-} where budget >= cutoff, "--budget needs at least one millionth for each positive answer"
+  log: cli.FileOrDash?,  // CSV with the columns analyst and count, or - for standard input
+  gate: cli.File?,       // the private file that keeps the gate from one run to the next
+  budget: Millionths?,   // the privacy budget, in millionths of epsilon
+  threshold: Int?,       // a count that's over this gets a positive answer, give or take the noise
+  cutoff: Cutoff?,       // how many positive answers close the gate
+  answers: Bool,         // also print each query's answer
+}
 
-Options is cli.Cli { log as "LOG" }
+Options is cli.Cli { log as "LOG", gate as "--gate FILE" }
+
+// Which gate answers the log.
+type Source = unkept(Policy) | create(Path, Policy) | resume(Path)
+
+fn Options.source(self) -> Source fails cli.Error {
+  if @gate is some(file) {
+    if @budget is none and @threshold is none and @cutoff is none { return :resume(file.path()) }
+    return :create(file.path(), @policy())
+  }
+
+  policy = @policy()
+  if @log is none { fail wrong_usage("too few arguments for LOG: expected 1") }
+  :unkept(policy)
+}
+
+fn Options.policy(self) -> Policy fails cli.Error {
+  budget = @budget else fail wrong_usage("--budget is needed")
+  threshold = @threshold else fail wrong_usage("--threshold is needed")
+  cutoff = @cutoff else fail wrong_usage("--cutoff is needed")
+  if budget < cutoff {
+    fail wrong_usage("--budget needs at least one millionth for each positive answer")
+  }
+
+  Policy { budget, threshold, cutoff }
+}
+
+fn wrong_usage(message: LogLine) -> cli.Error { cli.invalid("query-gate", message) }
 
 fn main() -> u8 {
   // There's one gate, and its policy is what the steward asked for.
   claim Gate.new.calls.size <= 1
   claim before Gate.new(policy) {
     any cli.read<Options>(_, _, _, _, _) returned options {
-      policy.budget == options.budget
-        and policy.threshold == options.threshold
-        and policy.cutoff == options.cutoff
+      options.budget == policy.budget
+        and options.threshold == policy.threshold
+        and options.cutoff == policy.cutoff
     }
   }
 
@@ -49,30 +81,78 @@ fn main() -> u8 {
     }
   }
 
-  // Nothing else is printed, apart from help and errors.
+  // Nothing else is printed, apart from help, errors and the notice of a long wait for a turn.
   claim io.write_stdout.calls.size <= 1
   claim before io.write_stdout(output) { is_the_report(output) }
   claim never uses Stdout except [io.write_stdout, cli.read, cli.report]
-  claim never uses Log except [io.report, cli.report]
+  claim never uses Log except [io.report, cli.report, io.save_new_private, io.update_private]
   claim before io.report(_, _) { not query_log.parse returned _ or io.write_stdout failed _ }
 
   options = cli.read<Options>("query-gate") catch e { return cli.report(e) }
-  bytes = io.reader_or_stdin(options.log.path()).read_all() catch e {
-    return io.report(2, "query-gate: {e}")
+  source = options.source() catch e { return cli.report(e) }
+
+  // The log is read first, so that a slow pipe doesn't hold up the gate's other users.
+  var queries = List<Query>()
+  if options.log is some(log) {
+    bytes = io.reader_or_stdin(log.path()).read_all() catch e {
+      return io.report(2, "query-gate: {e}")
+    }
+
+    text = bytes.utf8() else return io.report(1, "query-gate: the log isn't UTF-8")
+    queries = query_log.parse(text) catch InvalidLog(e) { return io.report(1, "query-gate: {e}") }
   }
 
-  text = bytes.utf8() else return io.report(1, "query-gate: the log isn't UTF-8")
-  queries = query_log.parse(text) catch InvalidLog(e) { return io.report(1, "query-gate: {e}") }
-
-  policy = Policy { budget: options.budget, threshold: options.threshold, cutoff: options.cutoff }
-  var replayed = Gate(policy)
-  given = replay.run(edit replayed, queries)
+  (replayed, given) = answer_all(source, queries) catch e {
+    return match e {
+      Damaged(damage) => io.report(4, "query-gate: {damage}")
+      io.Error(error) if is_wrong_name(source, error) => io.report(2, "query-gate: {error}")
+      io.Error(error) => io.report(4, "query-gate: the gate can't be read or saved: {error}")
+    }
+  }
 
   var output = if options.answers { report.answers(queries, given) + "\n" } else { "" }
   output.add(report.ledger(replayed, refused: queries.size - given.size))
   io.write_stdout(output) catch e { return io.report(3, "query-gate: output was lost: {e}") }
 
   0
+}
+
+// Returns the gate as the queries left it, and its answers. A kept gate has been saved by then.
+fn answer_all(source: Source, queries: [Query]) -> (Gate, List<Answer>) {
+  match source {
+    :unkept(policy) => {
+      var unkept = Gate(policy)
+      given = replay.run(edit unkept, queries)
+      (unkept, given)
+    }
+    :create(path, policy) => {
+      gate_file.create(
+        path,
+        policy,
+        analysts_in(queries),
+        (edit kept) => replay.run(edit kept, queries),
+      )
+    }
+    :resume(path) if queries.is_empty() => (gate_file.load(path), [])
+    :resume(path) => {
+      gate_file.update(path, analysts_in(queries), (edit kept) => replay.run(edit kept, queries))
+    }
+  }
+}
+
+fn analysts_in(queries: [Query]) -> Set<Str> {
+  var analysts = Set<Str>()
+  for query in queries { analysts.add(query.analyst) }
+  analysts
+}
+
+// Whether the steward asked to make a gate that exists, or to continue one that doesn't.
+fn is_wrong_name(source: Source, error: io.Error) -> Bool {
+  match source {
+    :create(_, _) => error.reason is :exists
+    :resume(_) => error.reason is :missing | :not_folder
+    :unkept(_) => false
+  }
 }
 
 // The ledger, after the answers if they were asked for.

@@ -1,5 +1,7 @@
 // These tests run the real main on a simulated machine.
-import server/scenarios { CommandResult, run_command, start_command }
+import server/scenarios {
+  CommandResult, main_host, read_file_bytes, run_command, start_command, write_file,
+}
 
 // The counts are so far from a threshold of 5000 that noise won't change an answer.
 const log = "analyst,count\ncy,10\nann,9000\nbo,9000\ncy,20\nann,9000\ndi,9000\n"
@@ -194,4 +196,163 @@ test "the whole report matches a simple model" (
 
 fn without_padding(report: Str) -> Text {
   report.lines().map(line => line.words().list().join(" ") + "\n").join("")
+}
+
+// The tests from here on are of a kept gate. No noise will carry 0 or 1000000 across this
+// threshold.
+const policy = "--budget 1000000 --threshold 1000 --cutoff 3"
+
+fn with_logs(scene: fn()) {
+  files: [(Str, [u8])] = [
+    ("monday", "analyst,count\nann,1000000\ncy,0\n"),
+    ("tuesday", "analyst,count\nbo,0\nann,1000000\n"),
+    ("wednesday", "analyst,count\nbo,1000000\ndi,1000000\nann,0\n"),
+    ("high", "analyst,count\nann,1000000\n"),
+    ("low", "analyst,count\nann,0\n"),
+    ("invalid", "analyst,count\nann,1000000\nbo,many\n"),
+  ]
+
+  scenarios.run(main, autostart: false, files: files, scene)
+}
+
+// Leaves the gate in g open, with 666666 spent, and returns its bytes.
+fn run_two_days() -> List<u8> {
+  expect run_command("monday --gate g {policy}").exit_code == 0
+  expect run_command("tuesday --gate g").exit_code == 0
+  read_file_bytes("g") else panic("the gate was made")
+}
+
+fn is_refused(result: CommandResult, exit_code: Int) -> Bool {
+  result.exit_code == exit_code and result.stdout == "" and result.stderr != ""
+}
+
+test "a kept gate goes on from one day's log to the next" with scenarios {
+  with_logs(() => {
+    expect run_command("monday --gate g {policy}") == run_command("monday {policy}")
+    expect run_command("tuesday --gate g --answers") == printed("""
+      line  answer  analyst
+         2  below   bo
+         3  above   ann
+
+       spent  analyst
+      666666  ann
+           0  cy
+           0  bo
+
+      Total spent: 666666 of 1000000 millionths of epsilon
+      Positive answers: 2 of 3, so the gate is open
+      Queries refused: 0
+      """)
+  })
+}
+
+test "a kept gate that has closed stays closed" with scenarios {
+  ledger = """
+     spent  analyst
+    666666  ann
+         0  cy
+    333333  bo
+
+    Total spent: 999999 of 1000000 millionths of epsilon
+    Positive answers: 3 of 3, so the gate is closed
+    """
+
+  with_logs(() => {
+    _ = run_two_days()
+    answers = "line  answer   analyst\n   2  above    bo\n   3  refused  di\n   4  refused  ann\n"
+    expect run_command("wednesday --gate g --answers")
+      == printed("{answers}\n{ledger}\nQueries refused: 2")
+
+    closed = read_file_bytes("g")
+    expect run_command("--gate g") == printed("{ledger}\nQueries refused: 0")
+    expect read_file_bytes("g") == closed
+    expect run_command("monday --gate g") == printed("{ledger}\nQueries refused: 2")
+  })
+}
+
+test "a gate can be made with no log" with scenarios {
+  empty = printed("""
+    spent  analyst
+
+    Total spent: 0 of 1000000 millionths of epsilon
+    Positive answers: 0 of 3, so the gate is open
+    Queries refused: 0
+    """)
+
+  with_logs(() => {
+    expect run_command("--gate g {policy}") == empty
+    expect run_command("--gate g") == empty
+  })
+}
+
+test "a wrong command line or an invalid log makes and changes no gate" with scenarios {
+  (arguments, exit_code) = each(
+    ("--gate g {policy}", 2),
+    ("high --gate g {policy}", 2),
+    ("--gate h", 2),
+    ("high --gate h", 2),
+    ("high --gate h/g", 2),
+    ("high --gate g/g", 2),
+    ("--gate g --cutoff 9", 2),
+    ("high --gate g --threshold 9", 2),
+    ("high --gate g --budget 9", 2),
+    ("--gate h --budget 1000000 --cutoff 3", 2),
+    ("--gate h --budget 2 --threshold 0 --cutoff 3", 2),
+    ("{policy}", 2),
+    ("high", 2),
+    ("gone --gate h {policy}", 2),
+    ("invalid --gate g", 1),
+    ("invalid --gate h {policy}", 1),
+  )
+  with_logs(() => {
+    before = run_two_days()
+    expect is_refused(run_command(arguments), exit_code)
+    expect read_file_bytes("g") == before and read_file_bytes("h") is none
+  })
+}
+
+test "a file that's damaged or isn't a gate is refused and left alone" with scenarios {
+  arguments = each("--gate g", "high --gate g")
+  with_logs(() => {
+    intact = run_two_days()
+    var damaged: List<List<u8>> = [read_file_bytes("monday") else panic("it's one of the logs")]
+    for at in 0..intact.size {
+      var changed = copy intact
+      changed[at] ^= 1
+      damaged.extend([changed, copy intact[..at]])
+    }
+
+    for contents in damaged {
+      write_file("g", contents)
+      expect run_command(arguments) == refused(4, "the gate's file is damaged, or isn't a gate")
+      expect read_file_bytes("g") == contents
+    }
+  })
+}
+
+test "on a full disk, no answer is given or given away" with scenarios {
+  with_logs(() => {
+    before = run_two_days()
+    main_host().edit_disk((edit disk) => disk.free_bytes = 0)
+    above = run_command("high --gate g")
+    expect is_refused(above, 4) and run_command("low --gate g") == above
+    expect is_refused(run_command("high --gate h {policy}"), 4) and read_file_bytes("h") is none
+
+    expect read_file_bytes("g") == before
+    expect run_command("--gate g").stdout.contains("Total spent: 666666 ")
+  })
+}
+
+test "spending stands when its report is lost" with scenarios {
+  with_logs(() => {
+    _ = run_two_days()
+    tool = start_command("- --gate g")
+    tool.close_output()
+    tool.type_text("analyst,count\nann,1000000\n")
+    tool.close_input()
+    expect tool.wait_for_exit(1s) == 3
+
+    shown = run_command("--gate g").stdout
+    expect shown.contains("999999  ann") and shown.contains("the gate is closed")
+  })
 }
