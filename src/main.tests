@@ -1,6 +1,7 @@
 // These tests run the real main on a simulated machine.
 import server/scenarios {
-  CommandResult, main_host, read_file_bytes, run_command, start_command, write_file,
+  CommandResult, check_all_or_nothing, check_concurrent, main_host, read_file_bytes, run_command,
+  start_command, write_file,
 }
 
 // The counts are so far from a threshold of 5000 that noise won't change an answer.
@@ -355,4 +356,60 @@ test "spending stands when its report is lost" with scenarios {
     shown = run_command("--gate g").stdout
     expect shown.contains("999999  ann") and shown.contains("the gate is closed")
   })
+}
+
+test "a run that's killed or whose disk fails leaves the gate as before it or after"
+    with scenarios {
+  with_logs(() => {
+    _ = run_two_days()
+    check_all_or_nothing("wednesday --gate g", reads: ["--gate g"], ignored_files: ["g"])
+  })
+}
+
+test "a gate is made whole or not at all" with scenarios {
+  with_logs(() => {
+    check_all_or_nothing("monday --gate g {policy}", reads: ["--gate g"], ignored_files: ["g"])
+  })
+}
+
+test "two runs on one gate take turns" with scenarios {
+  second = each("high --gate g --answers", "--gate g")
+  with_logs(() => {
+    _ = run_two_days()
+    check_concurrent("wednesday --gate g --answers", second, reads: ["--gate g"])
+  })
+}
+
+test "a run that makes a gate takes turns too" with scenarios {
+  second = each("high --gate g {policy}", "high --gate g")
+  with_logs(() => check_concurrent("monday --gate g {policy}", second, reads: ["--gate g"]))
+}
+
+type Days = List<Queries> where it.size <= 4
+
+// There's no noise here either. src/privacy.tests checks that a kept gate's noise is the same.
+test "several logs are answered as one joined log is" (days: Days, cutoff: SmallCutoff)
+    with scenarios {
+  options = "--budget {Int.max_value()} --threshold 0 --cutoff {cutoff}"
+  with_tool(() => {
+    expect run_command("--gate g {options}").exit_code == 0
+    var joined = "analyst,count\n", answers = List<Text>()
+    for queries in days {
+      rows = queries.map(((analyst, count)) => "{analyst},{count}\n").join("")
+      joined.add(rows)
+      answers.append(
+        answers_in(run_command("- --gate g --answers", input: "analyst,count\n{rows}"))
+      )
+    }
+
+    expect answers == answers_in(run_command("- {options} --answers", input: joined))
+    expect run_command("--gate g").stdout.cut_text("Queries refused").0
+      == run_command("- {options}", input: joined).stdout.cut_text("Queries refused").0
+  })
+}
+
+// The rows of the first table, without their line numbers.
+fn answers_in(result: CommandResult) -> List<Text> {
+  expect result.exit_code == 0
+  result.stdout.cut_text("\n\n").0.lines()[1..].map(row => row.words().list()[1..].join(" "))
 }

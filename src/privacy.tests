@@ -1,7 +1,10 @@
 // Tests rule 7 in two halves. The gate gives each run of answers as often as an exact model of the
 // algorithm says, and in that model one person can't change those odds by more than the budget.
 import clock { FakeRandom }
+import io
+import system { FakeDisk }
 import ./gate { Answer, Closed, Gate, Policy }
+import ./kept_gate { KeptGate }
 import ./statistics { is_plausible, laplace_above }
 
 with Random = FakeRandom.new()
@@ -57,6 +60,24 @@ test "each run of answers comes as often as the model says" {
   for run in runs {
     expect is_plausible(seen.count(other => other == run), trials, run_probability(run, counts))
   }
+}
+
+// A kept gate is saved and read back between any two queries. With a new noisy threshold each time,
+// about 2.5% of these would stay open.
+test "a kept gate stays open as often as the model says"
+    with Fs, Disk, FileInfo, FileControl = FakeDisk.new() {
+  trials = 1_000
+  var still_open = 0
+  for _ in 0..trials {
+    kept = KeptGate.create("g", Policy { budget: 1_000_000, threshold: 10, cutoff: 1 })
+    var answers = 0
+    while answers < 6 and kept.ask("ann", 10) is :below { answers += 1 }
+    if answers == 6 { still_open += 1 }
+    io.remove("g")
+  }
+
+  expected = round_probability("000000", [10; 6])
+  expect (expected - 0.089).abs() < 0.001 and is_plausible(still_open, trials, expected)
 }
 
 type NearThreshold = Int where -10 <= it <= 30
