@@ -47,6 +47,7 @@ pub fn update<Answers: Owned>(
   analysts: Set<Str>,
   ask: readonly fn(edit Gate) -> Answers,
 ) -> (Gate, Answers) fails io.Error | Damaged {
+  check_is_file(path)
   var outcome: (Gate, Answers)? = none
 
   // Unlike io.update, this writes even the same bytes again. So an answer below the threshold fails
@@ -65,15 +66,20 @@ pub fn update<Answers: Owned>(
 
 // Returns the gate only to be looked at, since nothing would save its answers.
 pub fn load(path: Path) -> Gate fails io.Error | Damaged {
-  // A pipe or a device might never end.
-  stat = io.stat(path) else fail io.error(path, :missing)
-  if stat.kind is not :file { fail Damaged {} }
+  check_is_file(path)
   kept = decode(io.read(path))
 
   // The run that saved this may not have synced its name yet, and a power cut would then take back
   // spending that has been shown.
   io.sync_parent(path)
   kept
+}
+
+// A pipe or a device might never end. And a wrong name should fail as missing even where nothing
+// can be written.
+fn check_is_file(path: Path) fails io.Error | Damaged {
+  stat = io.stat(path) else fail io.error(path, :missing)
+  if stat.kind is not :file { fail Damaged {} }
 }
 
 // The size that the file will have once these analysts have asked their queries. It's settled

@@ -8,10 +8,9 @@ import ./query_log { InvalidLog, Query }
 import ./replay
 import ./report
 
-// Replays a query log through a sparse vector gate, and prints what each analyst spent. It needs
-// LOG,
-// --budget, --threshold and --cutoff, unless the gate is kept with --gate. Then all three options
-// make a new gate, none of them continues one, and LOG can be left out.
+// Replays a query log through a sparse vector gate, and prints what each analyst spent.
+// It needs LOG, --budget, --threshold and --cutoff. With --gate, LOG is optional:
+// all three of those options make a new gate in FILE, and none of them continues it.
 data Options {
   log: cli.FileOrDash?,  // CSV with the columns analyst and count, or - for standard input
   gate: cli.File?,       // the private file that keeps the gate from one run to the next
@@ -150,7 +149,7 @@ fn analysts_in(queries: [Query]) -> Set<Str> {
 fn is_wrong_name(source: Source, error: io.Error) -> Bool {
   match source {
     :create(_, _) => error.reason is :exists
-    :resume(_) => error.reason is :missing | :not_folder
+    :resume(_) => error.reason is :missing
     :unkept(_) => false
   }
 }

@@ -1,7 +1,7 @@
 // These tests run the real main on a simulated machine.
 import server/scenarios {
   CommandResult, check_all_or_nothing, check_concurrent, main_host, read_file_bytes, run_command,
-  start_command, write_file,
+  set_disk_fault, start_command, write_file,
 }
 
 // The counts are so far from a threshold of 5000 that noise won't change an answer.
@@ -341,6 +341,15 @@ test "on a full disk, no answer is given or given away" with scenarios {
 
     expect read_file_bytes("g") == before
     expect run_command("--gate g").stdout.contains("Total spent: 666666 ")
+  })
+}
+
+test "a wrong name is still a wrong name where nothing can be written" with scenarios {
+  with_logs(() => {
+    _ = run_two_days()
+    set_disk_fault(each(:full, :error), optional: true)
+    expect run_command("high --gate typo") == refused(2, "\"typo\": no such file or folder")
+    expect run_command("high --gate g {policy}") == refused(2, "\"g\": it already exists")
   })
 }
 
