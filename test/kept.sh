@@ -1,0 +1,49 @@
+#!/bin/sh
+# Runs the built program, $PROGRAM, on a kept gate with real processes and a real disk.
+set -eu
+
+policy='--budget 1000000 --threshold 1000 --cutoff 3'
+broken() { echo "broken: $1"; exit 1; }
+log() { printf '%s\n' analyst,count "$@"; }
+positives() { "$PROGRAM" --gate "$1" | awk '/^Positive answers/ { print $3 }'; }
+
+# Of twenty runs that make one gate, one succeeds. The gate is private whatever the umask is.
+umask 0
+for i in $(seq 20); do
+  { code=0; "$PROGRAM" --gate g $policy > /dev/null 2>&1 || code=$?; echo $code > made.$i; } &
+done
+wait
+[ "$(cat made.* | grep -cx 0) $(cat made.* | grep -cx 2)" = '1 19' ] || broken 'one run makes a gate'
+[ -n "$(find g -perm 600)" ] || broken 'a new gate is private'
+
+# Twenty runs at once share its three positive answers.
+for i in $(seq 20); do
+  { log "a$i,1000000" | "$PROGRAM" - --gate g --answers > asked.$i || touch failed; } &
+done
+wait
+[ ! -e failed ] || broken 'every run gets its turn'
+[ "$(cat asked.* | grep -c ' refused  a')" = 17 ] || broken 'seventeen runs are refused'
+cat asked.* | awk '$2 == "above" { print 333333, $3 }' | sort > owed
+"$PROGRAM" --gate g | grep ' a[0-9]' | tr -s ' ' | sort > paid
+[ "$(wc -l < owed)" -eq 3 ] && cmp -s owed paid || broken 'the three who were answered have paid'
+[ -n "$(find g -perm 600)" ] || broken 'a saved gate is private'
+
+# Runs are killed at all sorts of moments. No answer that got out is unpaid, and none is refunded.
+"$PROGRAM" --gate killed --budget 1000000000 --threshold 1000 --cutoff 1000 > /dev/null
+log ann,1000000 > high.csv
+before=0
+for i in $(seq 200); do
+  timeout -s KILL "$(printf '0.%04d' "$i")" "$PROGRAM" high.csv --gate killed --answers >> seen || true
+  after=$(positives killed)
+  [ "$after" -ge "$before" ] && [ "$after" -le $((before + 1)) ] || broken 'a kill is all or nothing'
+  [ "$after" -ge "$(grep -c above seen)" ] || broken 'every answer that was seen is paid for'
+  before=$after
+done 2> /dev/null
+
+# A million queries from a thousand analysts make a file that's no larger than a thousand do.
+queries() { awk -v n="$1" 'BEGIN { print "analyst,count"; for (i = 0; i < n; i++) print "a" i % 1000 "," i % 7 }'; }
+queries 1000 | "$PROGRAM" - --gate long --budget 9000000 --threshold 3 --cutoff 3000000 > /dev/null
+size=$(wc -c < long)
+queries 1000000 | "$PROGRAM" - --gate long > report
+[ "$(wc -c < long)" -eq "$size" ] || broken 'the file grows only with the analysts'
+"$PROGRAM" --gate long | cmp -s - report || broken 'the report is what was saved'

@@ -1,0 +1,74 @@
+#!/bin/sh
+# Adds the library to another project as README.md says, and shares a gate between that project's
+# program and the command, $PROGRAM.
+set -eu
+
+project=$(cd "$(dirname "$0")/.." && pwd)
+work=$(mktemp -d)
+trap 'rm -rf "$work"' EXIT
+mkdir "$work/src"
+cd "$work"
+broken() { echo "broken: $1"; cat report; exit 1; }
+
+# This exits with an error until the package has been given its rights.
+head -n 1 "$project/package.stet" > package.stet
+stet add "$project/src" team/gate > report 2>&1 || [ -d deps ] || broken 'the library can be added'
+cp package.stet added
+
+# A gate that isn't kept needs nothing but Random.
+echo '  may use Random' >> package.stet
+cat > src/main.stet <<'END'
+import team/gate { Gate, Policy }
+
+fn main() { _ = Gate(Policy { budget: 1, threshold: 0, cutoff: 1 }) }
+END
+stet check > report 2>&1 || broken "a gate that isn't kept needs no trust"
+
+sed '/^package team/s/$/ trusted/' added > package.stet
+
+# Even then, its caller can't reach the noisy threshold or a gate that wouldn't be saved.
+rejected() {
+  printf '%s\n' "import team/$2" "pub $3" 'fn main() {}' > src/main.stet
+  ! stet check > report 2>&1 && grep -q "^src/main.stet:.*: error: $1:" report || broken "$1: $3"
+}
+rejected not-public gate 'fn use(g: gate.Gate) { _ = g.to_saved() }'
+rejected not-listed gate/gate_file 'fn use() { _ = gate_file.load("g") }'
+
+cat > src/main.stet <<'END'
+import io
+import tasks
+import team/gate { Closed, Policy }
+import team/gate/kept_gate { Damaged, KeptGate }
+
+fn main() {
+  if not io.exists("g") {
+    made = KeptGate.create("g", Policy { budget: 1_000_000, threshold: 1000, cutoff: 3 })
+    io.write_stdout("{made.ask(`Li, "Zoë"`, 1_000_000)}\n")
+    _ = tasks.sleep(60s)
+    return
+  }
+
+  opened = KeptGate.open("g") catch Damaged { return Console.print("damaged") }
+  Console.print("{opened.ledger().total} {opened.ask("bo", 1_000_000)}")
+  _ = opened.ask("bo", 0) catch Closed { return Console.print("refused") }
+}
+END
+stet build src/main.stet --dev -o service > report 2>&1 || broken 'a service builds'
+
+# The service is killed as soon as it has its answer.
+mkfifo answers
+./service > answers &
+read -r answer < answers
+kill -KILL $!
+wait
+[ "$answer" = above ] || broken 'the service gets its answer'
+
+"$PROGRAM" --gate g > report
+grep -qx '333333  Li, "Zoë"' report || broken 'the command sees what the service spent'
+printf '%s\n' analyst,count ann,1000000 cy,0 | "$PROGRAM" - --gate g > report
+./service > report
+printf '%s\n' '666666 above' refused | cmp -s - report || broken 'the service sees what the command spent'
+
+printf x >> g
+./service > report
+grep -qx damaged report || broken 'the service can tell a damaged gate'
