@@ -32,6 +32,12 @@ pub fn create<Answers: Owned>(
   analysts: Set<Str>,
   ask: fn(edit Gate) -> Answers,
 ) -> (Gate, Answers) fails io.Error {
+  claim before io.save_new_private(saved_at, saved, _) {
+    saved_at.display() == path.display() and last encode returned contents and saved == contents
+  }
+
+  claim if succeeds { io.save_new_private returned _ }
+
   var kept = Gate(policy)
   size = size_after(kept, analysts)
   answers = ask(edit kept)
@@ -47,12 +53,19 @@ pub fn update<Answers: Owned>(
   analysts: Set<Str>,
   ask: readonly fn(edit Gate) -> Answers,
 ) -> (Gate, Answers) fails io.Error | Damaged {
+  claim before io.update_private(updated, _, _, _) { updated.display() == path.display() }
+  claim if succeeds { io.update_private returned _ }
+
   check_is_file(path)
   var outcome: (Gate, Answers)? = none
 
   // Unlike io.update, this writes even the same bytes again. So an answer below the threshold fails
   // to be saved whenever a positive one would.
   io.update_private(path, f: contents => {
+    // What's saved comes from what the file holds now, and never from an earlier look at it.
+    claim before decode(read_now) { contents is some(held) and read_now == held }
+    claim if succeeds { last encode returned encoded and result == encoded }
+
     var kept = decode(contents else fail io.error(path, :missing))
     size = size_after(kept, analysts)
     answers = ask(edit kept)
@@ -66,6 +79,11 @@ pub fn update<Answers: Owned>(
 
 // Returns the gate only to be looked at, since nothing would save its answers.
 pub fn load(path: Path) -> Gate fails io.Error | Damaged {
+  claim never uses files except [files.read, io.sync_parent]
+  claim if succeeds {
+    any decode(_) returned found { identical(result, found) }
+  }
+
   check_is_file(path)
   kept = decode(io.read(path))
 
@@ -84,7 +102,7 @@ fn check_is_file(path: Path) fails io.Error | Damaged {
 
 // The size that the file will have once these analysts have asked their queries. It's settled
 // before they do, or a disk with room for some answers and not for others would give them away.
-fn size_after(kept: Gate, analysts: Set<Str>) -> Int uses nothing {
+fn size_after(kept: Gate, analysts: Set<Str>) -> Size uses nothing {
   listed = kept.ledger.by_analyst
   var size = max_base_size
   for analyst, _ in listed { size += analyst.size + max_row_size }
@@ -97,7 +115,9 @@ fn size_after(kept: Gate, analysts: Set<Str>) -> Int uses nothing {
   size
 }
 
-fn encode(kept: Gate, size: Int) -> List<u8> uses nothing {
+fn encode(kept: Gate, size: Size) -> List<u8> uses nothing {
+  claim is_file_of(result, kept)
+
   saved = bytes.encode(kept.to_saved())
   checked_size = max(size - number_size, header_size + saved.size)
   var contents = copy signature.bytes
@@ -109,6 +129,13 @@ fn encode(kept: Gate, size: Int) -> List<u8> uses nothing {
 }
 
 fn decode(contents: [u8]) -> Gate fails Damaged uses nothing {
+  claim if succeeds { is_intact(contents) }
+
+  // Stopping and continuing a gate changes nothing about it, even the order of its ledger.
+  claim every stopped: Gate {
+    if is_file_of(contents, stopped) { succeeds and is_same_gate(result, stopped) }
+  }
+
   if not is_intact(contents) { fail Damaged {} }
 
   var at = header_size
@@ -121,4 +148,45 @@ fn is_intact(contents: [u8]) -> Bool {
     and contents.starts_with(signature)
     and contents.be64(signature.size) == u64(contents.size)
     and contents.be64(checked_size) == crc.crc64(0, contents[..checked_size])
+}
+
+spec fn is_file_of(contents: [u8], kept: Gate) -> Bool {
+  is_intact(contents) and any end in header_size..=contents.size {
+    bytes.spells(contents[header_size..end], kept.to_saved())
+  }
+}
+
+// A gate's other fields follow from these.
+spec fn is_same_gate(one: Gate, other: Gate) -> Bool {
+  one.to_saved() == other.to_saved()
+    and one.ledger.by_analyst.entry_list() == other.ledger.by_analyst.entry_list()
+}
+
+pub proof fn a_cut_is_noticed(contents: [u8], size: Size) {
+  require is_intact(contents) and size < contents.size
+
+  claim not is_intact(contents[..size])
+}
+
+pub proof fn a_changed_byte_is_noticed(contents: [u8], at: Size, byte: u8) {
+  require is_intact(contents) and at < contents.size and byte != contents[at]
+
+  claim not is_intact(contents.with_item_at(at, byte))
+
+  checked_size = contents.size - number_size
+  if at < checked_size {
+    crc.crc64_shows_change(0, contents[..checked_size], at, byte)
+  }
+}
+
+// Whether the gate is the latest one that was read from a file.
+pub spec fn was_just_read(kept: Gate) -> Bool {
+  last Gate.restore(saved) returned _ and identical(kept, Gate.restore(saved))
+}
+
+// Whether the gate is the latest one that was encoded for a file, and a save has succeeded.
+pub spec fn was_saved(kept: Gate) -> Bool {
+  last Gate.to_saved returned saved
+    and identical(kept, Gate.restore(saved))
+    and (io.save_new_private returned _ or io.update_private returned _)
 }

@@ -7,7 +7,7 @@
 pub module
 
 import io
-import ./gate { Answer, Closed, Policy }
+import ./gate { Answer, Closed, Gate, Policy }
 import ./gate_file
 import ./ledger { Ledger }
 
@@ -33,6 +33,19 @@ pub fn KeptGate.open(path: Path) -> KeptGate fails io.Error | Damaged uses files
 // Answers as Gate.ask does, once the answer is on disk. If it can't be saved, there's no answer.
 pub fn KeptGate.ask(self, analyst: Str, count: Int) -> Answer fails Closed | io.Error | Damaged
     uses Clock, Log, Random, Timer, files {
+  // The gate that's in the file is asked this query.
+  claim before Gate.ask(asked, who, compared) {
+    gate_file.was_just_read(asked) and who == analyst and compared == count
+  }
+
+  // The answer is that gate's, and the gate has been saved as the answer left it.
+  claim if succeeds { last Gate.ask returned given and result == given }
+  claim if succeeds {
+    any Gate.ask(asked, _, _) returned given { result == given and gate_file.was_saved(asked) }
+  }
+
+  claim never panics except [noise.geometric, noise.exp_chance, gate_file.size_after]
+
   (_, answer) = gate_file.update<Answer?>(@path, Set.of([analyst]), (edit kept) => {
     kept.ask(analyst, count) catch Closed { none }
   })

@@ -60,23 +60,39 @@ fn main() -> u8 {
     }
   }
 
-  // The whole log goes through it once, and it's asked nothing else.
+  // The whole log goes through it once, and it's asked nothing else. An update that starts over
+  // reads the gate again.
   claim before query_log.parse(text) { last io.Reader.read_all returned log and text.bytes == log }
-  claim before replay.run(_, queries) { last query_log.parse returned logged and queries == logged }
-  claim replay.run.calls.size <= 1
-  claim never uses Gate.ask except [replay.run]
+  claim before answer_all(_, queries) {
+    (last query_log.parse returned logged and queries == logged)
+      or (has_no_log() and queries.is_empty())
+  }
 
-  // A valid log always gets its report, which is about that replay.
-  claim never panics except [noise.geometric, noise.exp_chance]
-  claim after query_log.parse(_) returned _ { io.write_stdout called }
+  claim answer_all.calls.size <= 1
+  claim never uses Gate.ask except [replay.run]
+  claim never uses replay.run except [answer_all]
+
+  // The gate is kept just when the steward says so, and is continued if there's no policy.
+  claim before answer_all(source, _) {
+    any cli.read<Options>(_, _, _, _, _) returned options {
+      (source is :unkept(_)) == (options.gate is none)
+        and (source is :resume(_)) == (options.budget is none)
+    }
+  }
+
+  // A valid log always gets its report, unless a gate's file fails. The report is about that
+  // replay.
+  // The size of that file could only overflow with more names than fit in memory.
+  claim never panics except [noise.geometric, noise.exp_chance, gate_file.size_after]
+  claim after query_log.parse(_) returned _ { io.write_stdout called or answer_all failed _ }
   claim (result == 0) == io.write_stdout returned _
   claim before report.answers(queries, given) {
-    any replay.run(_, asked) returned answers { queries == asked and given == answers }
+    any answer_all(_, asked) returned outcome { queries == asked and given == outcome.1 }
   }
 
   claim before report.ledger(reported, refused) {
-    any replay.run(asked, queries) returned given {
-      identical(reported, asked) and refused == queries.size - given.size
+    any answer_all(_, queries) returned outcome {
+      identical(reported, outcome.0) and refused == queries.size - outcome.1.size
     }
   }
 
@@ -85,7 +101,9 @@ fn main() -> u8 {
   claim before io.write_stdout(output) { is_the_report(output) }
   claim never uses Stdout except [io.write_stdout, cli.read, cli.report]
   claim never uses Log except [io.report, cli.report, io.save_new_private, io.update_private]
-  claim before io.report(_, _) { not query_log.parse returned _ or io.write_stdout failed _ }
+  claim before io.report(_, _) {
+    not query_log.parse returned _ or answer_all failed _ or io.write_stdout failed _
+  }
 
   options = cli.read<Options>("query-gate") catch e { return cli.report(e) }
   source = options.source() catch e { return cli.report(e) }
@@ -118,6 +136,41 @@ fn main() -> u8 {
 
 // Returns the gate as the queries left it, and its answers. A kept gate has been saved by then.
 fn answer_all(source: Source, queries: [Query]) -> (Gate, List<Answer>) {
+  claim if source is :unkept(_) { succeeds and replay.run.calls.size == 1 }
+
+  // Each replay is of all the queries, on a gate of its own.
+  claim before replay.run(replayed, asked) {
+    asked == queries
+      and replay.run.calls.size < Gate.new.calls.size + Gate.restore.calls.size
+      and if source is :resume(_) {
+        gate_file.was_just_read(replayed)
+      } else {
+        any Gate.new(_) returned made { identical(replayed, made) }
+      }
+  }
+
+  claim if source is :resume(_) { Gate.new never called }
+
+  // With no queries, a gate that exists is only read.
+  spec only_reads = source is :resume(_) and queries.is_empty()
+
+  claim if only_reads {
+    io.update_private never called and io.save_new_private never called
+  }
+
+  claim if succeeds and only_reads { gate_file.was_just_read(result.0) and result.1.is_empty() }
+
+  // Otherwise what's returned is a replay's outcome, and it has been saved if the gate is kept.
+  claim if succeeds and not only_reads {
+    any replay.run(replayed, _) returned given {
+      identical(result.0, replayed) and result.1 == given
+    }
+  }
+
+  claim if succeeds and not only_reads and source is not :unkept(_) {
+    gate_file.was_saved(result.0)
+  }
+
   match source {
     :unkept(policy) => {
       var unkept = Gate(policy)
@@ -164,4 +217,8 @@ spec fn is_the_report(output: [u8]) -> Bool {
         output == ledger.bytes
       }
   }
+}
+
+spec fn has_no_log() -> Bool {
+  any cli.read<Options>(_, _, _, _, _) returned options { options.log is none }
 }

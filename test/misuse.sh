@@ -13,14 +13,14 @@ cd "$work"
 
 # Checks a new program that has the function $1. The limits in package.stet only bind a program.
 compiles() {
-  printf '%s\n' 'import ./gate { Gate }' 'import ./threshold { NoisyThreshold }' "pub $1" \
-    'fn main() {}' > src/caller.stet
+  printf '%s\n' 'import ./gate { Gate }' 'import ./threshold { NoisyThreshold }' \
+    'import ./gate_file' "pub $1" 'fn main() {}' > src/caller.stet
   stet check src/caller.stet > report 2>&1
 }
 
 # Expects the function $2 to be rejected with the error $1.
 rejected() {
-  if compiles "$2" || ! grep -q "^src/caller.stet:3:[0-9]*: error: $1:" report; then
+  if compiles "$2" || ! grep -q "^src/caller.stet:4:[0-9]*: error: $1:" report; then
     echo "expected the error $1 for: $2"
     cat report
     exit 1
@@ -50,3 +50,4 @@ rejected over-limits 'fn use(n: NoisyThreshold) -> i128 { n.level_to_save() }'
 rejected over-limits 'fn use() -> NoisyThreshold { threshold.restore(0, 1) }'
 rejected over-limits 'fn use(g: Gate) -> i128 { g.to_saved().level }'
 rejected over-limits 'fn use(s: gate.SavedGate) -> Gate { Gate.restore(s) }'
+rejected over-limits 'fn use() -> Gate { gate_file.load("g") }'
