@@ -28,11 +28,49 @@ Queries refused: 1
 ```
 
 Add `--answers` to list each query as `above`, `below` or `refused`. The noise is fresh each time, so
-counts near the threshold can get different answers, and **each run spends a whole new budget**.
+counts near the threshold can get different answers, and **without `--gate`, each run spends a whole
+new budget**.
 
-It exits with 1 for an invalid log, 2 for a wrong option or a file that can't be read, and 3 if the
-output was lost. It holds the log in memory: ten million queries take about 7 seconds and 750 MB, or
-2.4 GB with `--answers`.
+| Exit | Why |
+|-|-|
+| 1 | The log is invalid. No gate is made or changed. |
+| 2 | An option is wrong, the log can't be read, a gate to make exists, or one to continue doesn't. |
+| 3 | The output was lost. A kept gate's spending stands. |
+| 4 | The gate's file is damaged, or can't be read or saved. There's no report. |
+
+It holds the log in memory: ten million queries take about 7 seconds and 750 MB, or 2.4 GB with
+`--answers`. Keeping the gate adds about a tenth to that time, and half a second for each million
+analysts.
+
+## The daily routine
+
+`--gate FILE` keeps one gate for as long as its data lasts. Make it once, with the whole policy:
+
+    tmp/query-gate --gate survey.gate --budget 1000000 --threshold 1000 --cutoff 3
+
+Then give it each day's log, with no policy:
+
+    tmp/query-gate monday.csv --gate survey.gate --answers
+    tmp/query-gate tuesday.csv --gate survey.gate --answers
+
+Leave the log out to see the ledger, which changes nothing:
+
+    tmp/query-gate --gate survey.gate
+
+The logs are answered as one joined log would be. The ledger, the total and the positive answers cover
+the gate's whole life, and `--answers` and "Queries refused" cover that run's log. A run prints only
+once its spending is on disk, and runs at the same time take turns. One that's killed leaves the gate as
+it was before that run or after it.
+
+Its limits:
+- **Guard the file like the data.** It holds the noisy threshold, so only its owner can read it (mode
+  0600). Its checksum catches damage, but not someone who rewrites it on purpose. A killed run may
+  leave a hidden, equally private file beside it, which the next save removes.
+- **A copy or a restored backup can spend again.** So can a hard link, which becomes a copy at the next
+  save. A symbolic link is the same gate.
+- **A log that's run twice is charged twice.** After exit 3, or a kill, look at the ledger before you
+  run it again.
+- Only runs on one machine take turns, so don't share the file over a network.
 
 ## The library
 
@@ -51,6 +89,25 @@ fn main() {
 To use it from another project, run `stet add DIR/src team/gate`, where DIR is this folder. Then put
 `may use Random` below its entry in package.stet, and import `team/gate`.
 
+A service keeps its gate with src/kept_gate.stet, and can share the file with the command. Call
+`KeptGate.create(path, policy)` once, and after that:
+
+```stet
+import ./gate { Closed }
+import ./kept_gate { KeptGate }
+
+fn main() {
+  counts = KeptGate.open("survey.gate")
+  answer = counts.ask("ann", 4810) catch Closed { return }
+  Console.print("{answer}, and ann has spent {counts.ledger().spent_by("ann")}")
+}
+```
+
+Each `ask` takes its turn, reads the whole file and saves it before it returns. So two `KeptGate`s on
+one file are one gate, with one budget. A call fails with `Damaged` or an `io.Error` if the file can't
+be used. In another project, import `team/gate/kept_gate`, and end the package's entry with `trusted` in
+place of the `may use` line, since only a trusted package can lock a file.
+
 A policy needs a budget of at least one millionth for each positive answer, which is checked when it's
 made.
 
@@ -67,20 +124,30 @@ made.
   asked for a scale of 2 / share for the threshold and 4 / share for the count, with the share in
   epsilon.
 - The sampler takes the steps of its published algorithm, and never caps or rounds the result.
-- Making a gate and asking it can't panic, except in the sampler (below).
+- Making a `Gate` and asking it can't panic, except in the sampler (below).
+
+**Proved of a kept gate:**
+- The bytes that are saved read back as the same gate, with the same policy, ledger, order and noisy
+  threshold. Reading them draws no noise, and what's read keeps the first two rules above.
+- Those bytes are refused if they're cut short, or if any one of them is changed.
+- Each query goes to the gate that has just been read from the file, or just been made. The library
+  returns an answer, and the command reports one, only after the gate as it left it has been saved.
+  That a save lasts, and that runs take turns, is only tested.
 
 **Proved of the command,** for every log:
-- It makes at most one gate, with the budget, threshold and cutoff in its options.
+- It makes at most one gate, with the budget, threshold and cutoff in its options, and none when it's
+  continuing one.
 - Each row that the CSV reader finds after the header becomes one query, with the analyst and the
   count that are written there.
 - The gate is asked each query once, in order and unchanged, until it closes. It's asked nothing else,
-  and each analyst is charged for just their own positive answers.
+  and each analyst is charged for just their own positive answers. If another program changes a kept
+  gate's file during the run, the replay starts over, and only the one that's saved is reported.
 - Once a log is accepted, the command prints that replay's report and nothing else, or else an error
-  if the write fails. The report's tables have each analyst's spending, and with `--answers`, each
-  query's own answer.
+  if the gate's file or the write fails. A long wait for a turn is also noted on standard error. The
+  report's tables have each analyst's spending, and with `--answers`, each query's own answer.
 - Given the same names, answers and ledger, the report is the same whatever the noisy threshold and
   the true counts are.
-- It can't panic, except in the sampler.
+- It can't panic, except in the sampler or in adding up a file's size.
 
 These proofs start from what the libraries for options, files and CSV return, and end at the rows that
 are laid out as tables. They don't say that a run finishes, since the sampler loops until a draw is
@@ -88,10 +155,12 @@ accepted.
 
 **Enforced by the compiler:**
 - The noisy threshold is sealed inside src/threshold.stet. Neither that module nor the sampler can
-  print or log, and other modules can call nothing there but the draw and the comparison.
+  print or log. Other modules can call nothing there but the draw, the comparison, and the two
+  functions that save and restore it, which lead only to src/gate_file.stet.
 - The library only compares a count with the threshold in `Gate.ask`.
 - A gate can't be printed or copied, and a caller can't set its fields. test/misuse.sh checks that
-  code which tries those, or tries to read the noisy threshold, still doesn't compile.
+  code which tries those, or tries to read the noisy threshold or to load a kept gate into memory,
+  still doesn't compile.
 
 **Only tested:**
 - That the sampler's steps give the discrete Laplace distribution.
@@ -103,9 +172,16 @@ accepted.
 - That two stray quotes in a log can't make a count part of a name, which would print it.
 - The report's layout, and the totals in its last three lines. A test compares the whole report with a
   simple model's.
+- That no answer goes unpaid and no spending comes back, through kills, power cuts, failing disks and
+  runs that overlap.
+- That a gate's file is private, and that its size doesn't depend on the answers, so that a full disk
+  gives none away.
 
-**Checked at run time:** overflow in the sampler, which would take over a billion lucky draws in a row.
+**Checked at run time:** overflow in the sampler, which would take over a billion lucky draws in a row,
+and in a file's size, which would take more names than fit in memory.
 
 **Not covered:** the time that an answer takes. Larger noise takes longer to draw, so someone who can
 time a call closely learns something about the noise. Nor is a caller of the library that replaces the
-`Random` port with numbers that it can see or predict, or that makes a second gate for the same data.
+`Random` port with numbers that it can see or predict, that makes a second gate for the same data, or
+that reads, copies or intercepts a gate's file by itself. If a gate is only read, through a symbolic link
+in another folder, a power cut can still undo a save that hadn't finished but showed in that ledger.
