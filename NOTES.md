@@ -1,10 +1,7 @@
 # Notes
 
 ## Open questions
-- **Should opening a kept gate twice be refused?** The ticket says that a caller can't hold two gates
-  that spend the same kept budget. Here a second `open` succeeds, but it's the same gate: each query
-  takes its turn at the file, so nothing can be spent twice. Refusing it would shut the command out for
-  as long as a service has the gate open.
+None.
 
 ## Rules that must always hold
 For a kept gate, these cover its whole life.
@@ -13,7 +10,8 @@ For a kept gate, these cover its whole life.
 2. The total spent never goes over the budget.
 3. An answer below the threshold costs nothing. A positive answer costs one fixed share, and only the
    analyst who asked pays it.
-4. The noisy threshold is redrawn after each positive answer, and at no other time.
+4. The noisy threshold is redrawn after each positive answer, and at no other time. So a change of
+   threshold keeps the noise that was drawn, and the noisy threshold moves by just as much.
 5. No answer is given once the cutoff is reached, and every query is answered until then.
 6. The noisy threshold never appears in output or logs.
 7. There's enough noise that the answers give away no more privacy than the budget allows.
@@ -23,6 +21,10 @@ For a kept gate, these cover its whole life.
 10. A gate's file holds no true count, only its owner can read it, and no message repeats what's in it.
     The library never gives a caller the noisy threshold, or a second copy of a kept budget.
 11. A failure to save doesn't give an answer away.
+12. A kept gate may be opened twice, and it's one gate with one budget.
+13. Each query is answered against the threshold that was set last.
+14. Changing the threshold leaves the budget, the cutoff, the positive answers and the ledger as they
+    were.
 
 ## Other rules
 - There's no seed, since whoever knew it could work out the noisy threshold. So a replay can't be
@@ -55,10 +57,12 @@ For a kept gate, these cover its whole life.
 - The log is checked before the gate's file is looked at, so if both are wrong, the exit code is the
   log's.
 - A gate's file that's there but can't be read, or that's a folder or a pipe, gives exit 4.
-- A log that has only its header only reads a kept gate. Any query saves it, even one that's refused,
-  so a closed gate on a full disk gives exit 4.
+- A log that has only its header only reads a kept gate, unless the run changes the threshold. Any
+  query saves it, even one that's refused, and so does any change, even to the same number. So a closed
+  gate on a full disk gives exit 4.
 - A run waits for its turn for as long as it takes. One that only reads doesn't wait.
 - After a failed save, the gate is as it was before or as it would have been after. So an answer that
-  nobody saw may have been paid for.
+  nobody saw may have been paid for, and a change of threshold may have been made.
 - A saved file has room for each analyst in the run that closed the gate, even those who were refused,
   so that its size doesn't depend on the answers.
+- A gate whose file would be over 2^56 bytes can't be saved. That gives exit 4, before any query is asked.
