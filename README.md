@@ -147,7 +147,7 @@ made.
   report's tables have each analyst's spending, and with `--answers`, each query's own answer.
 - Given the same names, answers and ledger, the report is the same whatever the noisy threshold and
   the true counts are.
-- It can't panic, except in the sampler or in adding up a file's size.
+- It can't panic, except in the sampler.
 
 These proofs start from what the libraries for options, files and CSV return, and end at the rows that
 are laid out as tables. They don't say that a run finishes, since the sampler loops until a draw is
@@ -177,8 +177,7 @@ accepted.
 - That a gate's file is private, and that its size doesn't depend on the answers, so that a full disk
   gives none away.
 
-**Checked at run time:** overflow in the sampler, which would take over a billion lucky draws in a row,
-and in a file's size, which would take more names than fit in memory.
+**Checked at run time:** overflow in the sampler, which would take over a billion lucky draws in a row.
 
 **Not covered:** the time that an answer takes. Larger noise takes longer to draw, so someone who can
 time a call closely learns something about the noise. Nor is a caller of the library that replaces the

@@ -39,7 +39,7 @@ pub fn create<Answers: Owned>(
   claim if succeeds { io.save_new_private returned _ }
 
   var kept = Gate(policy)
-  size = size_after(kept, analysts)
+  size = size_after(kept, analysts) else fail io.error(path, :too_large)
   answers = ask(edit kept)
   io.save_new_private(path, encode(kept, size))
   (kept, answers)
@@ -67,7 +67,7 @@ pub fn update<Answers: Owned>(
     claim if succeeds { last encode returned encoded and result == encoded }
 
     var kept = decode(contents else fail io.error(path, :missing))
-    size = size_after(kept, analysts)
+    size = size_after(kept, analysts) else fail io.error(path, :too_large)
     answers = ask(edit kept)
     updated = encode(kept, size)
     outcome = (kept, answers)
@@ -102,14 +102,15 @@ fn check_is_file(path: Path) fails io.Error | Damaged {
 
 // The size that the file will have once these analysts have asked their queries. It's settled
 // before they do, or a disk with room for some answers and not for others would give them away.
-fn size_after(kept: Gate, analysts: Set<Str>) -> Size uses nothing {
+// It's none if the file would be too large to hold in a list.
+fn size_after(kept: Gate, analysts: Set<Str>) -> Size? uses nothing {
   listed = kept.ledger.by_analyst
-  var size = max_base_size
-  for analyst, _ in listed { size += analyst.size + max_row_size }
+  var size: Size = max_base_size
+  for analyst, _ in listed { size = try Size.of(size + analyst.size + max_row_size) }
   if kept.is_closed() { return size }
 
   for analyst in analysts {
-    if not listed.has(analyst) { size += analyst.size + max_row_size }
+    if not listed.has(analyst) { size = try Size.of(size + analyst.size + max_row_size) }
   }
 
   size

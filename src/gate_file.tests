@@ -7,7 +7,11 @@ with Random = FakeRandom.new()
 const far_above = 1_000_000_000_000
 const far_below = -far_above
 
-fn file_of(kept: Gate) -> List<u8> { encode(kept, size_after(kept, Set())) }
+fn planned_size(kept: Gate, analysts: Set<Str>) -> Size {
+  size_after(kept, analysts) else panic("a test's names fit in a file")
+}
+
+fn file_of(kept: Gate) -> List<u8> { encode(kept, planned_size(kept, Set())) }
 
 fn used_gate() -> Gate {
   var used = Gate(Policy { budget: 1_000_000, threshold: 1000, cutoff: 3 })
@@ -56,7 +60,7 @@ test "a file that's made to match its CRC still has to keep the gate's rules" {
 
 test "the answers don't change the file's size" (policy: Policy, queries: List<(Text, Int)>) {
   var kept = Gate(policy)
-  size = size_after(kept, Set.of(queries.map(query => query.0[..])))
+  size = planned_size(kept, Set.of(queries.map(query => query.0[..])))
   for (analyst, count) in queries {
     _ = kept.ask(analyst, count) catch Closed { break }
   }
@@ -67,7 +71,7 @@ test "the answers don't change the file's size" (policy: Policy, queries: List<(
 test "the largest numbers and a long name fit the size too" {
   name = "x".repeat(70_000)
   var kept = Gate(Policy { budget: Int.max_value(), threshold: Int.min_value(), cutoff: 1 })
-  size = size_after(kept, Set.of([name[..]]))
+  size = planned_size(kept, Set.of([name[..]]))
   expect kept.ask(name, 0) == :above
 
   expect encode(kept, size).size == size

@@ -44,7 +44,7 @@ pub fn KeptGate.ask(self, analyst: Str, count: Int) -> Answer fails Closed | io.
     any Gate.ask(asked, _, _) returned given { result == given and gate_file.was_saved(asked) }
   }
 
-  claim never panics except [noise.geometric, noise.exp_chance, gate_file.size_after]
+  claim never panics except [noise.geometric, noise.exp_chance]
 
   (_, answer) = gate_file.update<Answer?>(@path, Set.of([analyst]), (edit kept) => {
     kept.ask(analyst, count) catch Closed { none }

@@ -81,8 +81,8 @@ fn main() -> u8 {
   }
 
   // A valid log always gets its report, unless a gate's file fails. The report is about that
-  // replay. A file's size could only overflow with more names than fit in memory.
-  claim never panics except [noise.geometric, noise.exp_chance, gate_file.size_after]
+  // replay.
+  claim never panics except [noise.geometric, noise.exp_chance]
   claim after query_log.parse(_) returned _ { io.write_stdout called or answer_all failed _ }
   claim (result == 0) == io.write_stdout returned _
   claim before report.answers(queries, given) {
