@@ -48,6 +48,9 @@ pub unique type Gate {
   claim @ledger.budget == @policy.budget
   claim @ledger.total == @positives * @policy.share()
 
+  // Counts are compared with the policy's threshold, give or take the noise.
+  claim @noisy.threshold == @policy.threshold
+
   // The noise is sized for just what a positive answer is charged.
   claim @noisy.share == @policy.share()
 
@@ -143,6 +146,11 @@ internal data SavedGate { policy: Policy, ledger: Ledger, positives: Int, level:
 
 SavedGate is Bytes { is_saved = true }
 
+// Noise is an Int, so a level that's any further from the threshold was never drawn.
+internal fn SavedGate.has_possible_level(self) -> Bool {
+  i128(@policy.threshold) + Int.min_value() <= @level <= i128(@policy.threshold) + Int.max_value()
+}
+
 internal fn Gate.to_saved(self) -> SavedGate uses nothing {
   SavedGate {
     policy: @policy,
@@ -153,8 +161,11 @@ internal fn Gate.to_saved(self) -> SavedGate uses nothing {
 }
 
 internal fn Gate.restore(take saved: SavedGate) -> Gate uses nothing {
+  require saved.has_possible_level()
+
   SavedGate { policy, ledger, positives, level } = take saved
-  Gate { policy, ledger, positives, noisy: threshold.restore(level, policy.share()) }
+  noisy = threshold.restore(policy.threshold, level, policy.share())
+  Gate { policy, ledger, positives, noisy }
 }
 
 // Stopping and continuing a gate changes nothing about it.

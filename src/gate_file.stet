@@ -140,7 +140,9 @@ fn decode(contents: [u8]) -> Gate fails Damaged uses nothing {
   if not is_intact(contents) { fail Damaged {} }
 
   var at = header_size
-  Gate.restore(bytes.try_decode_at<SavedGate>(contents, edit at) else fail Damaged {})
+  saved = bytes.try_decode_at<SavedGate>(contents, edit at) else fail Damaged {}
+  if not saved.has_possible_level() { fail Damaged {} }
+  Gate.restore(saved)
 }
 
 fn is_intact(contents: [u8]) -> Bool {

@@ -1,4 +1,5 @@
 import clock { FakeRandom }
+import codec
 import ./gate { Closed, Policy }
 
 with Random = FakeRandom.new()
@@ -31,6 +32,32 @@ test "a gate reads back as it was" (policy: Policy, queries: List<(Text, Int)>) 
   expect continued.ledger.by_analyst.keys() == stopped.ledger.by_analyst.keys()
 }
 
+// The first release that kept gates wrote this. Its threshold is 1000, and its noisy one is 995.
+fn first_release_file() -> List<u8> {
+  start = "71756572792d6761746520310a000000000000012984bf34447cab9ef0f2833299429ac1ba1a40"
+    + "420f0319e80319e3030183630f2d9632996443616e6e1a151605426379001a1516051a40420f"
+  var contents = codec.from_hex(start) else panic("that's hex")
+  contents.grow_to(289, 0)
+  contents.put_be64(0xc67e3a24d9080846)
+  contents
+}
+
+test "a gate from the first release still opens, and is saved as it was" {
+  kept = decode(first_release_file())
+  expect kept.policy == Policy { budget: 1_000_000, threshold: 1000, cutoff: 3 }
+  expect kept.ledger.by_analyst == Map.of_pairs([("ann", 333_333), ("cy", 0)])
+  expect kept.positives == 1 and kept.to_saved().level == 995
+  expect file_of(kept) == first_release_file()
+}
+
+test "a noisy threshold reads back even if it's too far out for an Int" {
+  threshold = each(Int.min_value(), Int.max_value())
+  for _ in 0..100 {
+    stopped = Gate(Policy { budget: 1, threshold, cutoff: 1 })
+    expect decode(file_of(stopped)).to_saved() == stopped.to_saved()
+  }
+}
+
 test "a file that's cut short, has grown or has any byte changed is refused" {
   contents = file_of(used_gate())
   expect decode(contents + [0]) fails Damaged {}
@@ -56,6 +83,18 @@ test "a file that's made to match its CRC still has to keep the gate's rules" {
     expect found.ledger.total == found.positives * found.policy.share()
     expect found.ledger.total <= found.policy.budget
   }
+}
+
+test "a level that no noise could reach is refused, even with the right CRC" {
+  level = each(i128(Int.max_value()) + 1001, i128(Int.min_value()) + 999, i128.max_value())
+  saved = bytes.encode(SavedGate { ..used_gate().to_saved(), level })
+  var forged = copy signature.bytes
+  forged.put_be64(u64(header_size + saved.size + number_size))
+  forged.extend(saved)
+  forged.put_be64(crc.crc64(0, forged))
+
+  expect is_intact(forged)
+  expect decode(forged) fails Damaged {}
 }
 
 test "the answers don't change the file's size" (policy: Policy, queries: List<(Text, Int)>) {

@@ -14,22 +14,26 @@ pub type Share = Millionths where it >= 1
 
 sealed Hidden
 
-// The level is an i128 so that noise can't overflow it. A panic would say something about the
-// noise.
-pub type NoisyThreshold { level: Hidden<i128>, pub readonly share: Share }
+// The steward's threshold, and the noise that's added to it.
+pub type NoisyThreshold {
+  pub readonly threshold: Int,
+  offset: Hidden<Int>,
+  pub readonly share: Share,
+}
 
-// This has to stay private, which test/misuse.sh checks.
-fn NoisyThreshold.unsealed(self) -> i128 { reveal @level }
+// This has to stay private, which test/misuse.sh checks. The level is an i128 so that noise can't
+// overflow it. A panic would say something about the noise.
+fn NoisyThreshold.unsealed(self) -> i128 { i128(@threshold) + reveal @offset }
 
 // Adds noise of scale 2 / epsilon to the threshold.
 pub fn draw(threshold: Int, share: Share) -> NoisyThreshold uses Random {
-  claim result.share == share
+  claim result.threshold == threshold and result.share == share
   claim noise.laplace.calls.size == 1
   claim before noise.laplace(scale) { scale.numerator == 2_000_000 and scale.denominator == share }
   claim last noise.laplace returned offset and result.unsealed() == threshold + offset
 
   offset = noise.laplace(Scale { numerator: 2 * one_epsilon, denominator: share })
-  NoisyThreshold { level: Hidden(i128(threshold) + offset), share }
+  NoisyThreshold { threshold, offset: Hidden(offset), share }
 }
 
 // Adds fresh noise of scale 4 / epsilon to the count, and compares it. A tie isn't over.
@@ -46,6 +50,8 @@ pub fn NoisyThreshold.is_exceeded_by(self, count: Int) -> Bool uses Random {
 pub fn NoisyThreshold.level_to_save(self) -> i128 { @unsealed() }
 
 // Seals a saved level again. It draws no noise.
-pub fn restore(level: i128, share: Share) -> NoisyThreshold uses nothing {
-  NoisyThreshold { level: Hidden(level), share }
+pub fn restore(threshold: Int, level: i128, share: Share) -> NoisyThreshold uses nothing {
+  require i128(threshold) + Int.min_value() <= level <= i128(threshold) + Int.max_value()
+
+  NoisyThreshold { threshold, offset: Hidden(Int(level - threshold)), share }
 }

@@ -21,7 +21,7 @@ test "at epsilon 0.5, the threshold's noise has scale 4" {
 }
 
 test "at epsilon 0.5, a count's noise has scale 8" {
-  noisy = NoisyThreshold { level: Hidden(i128(100)), share: 500_000 }
+  noisy = NoisyThreshold { threshold: 100, offset: Hidden(0), share: 500_000 }
   count = each(80, 95, 100, 101, 115)
   hits = List.filled_by(trials, _ => noisy.is_exceeded_by(count)).count(hit => hit)
   expect is_plausible(hits, trials, laplace_above(8.0, 100 - count))
