@@ -16,6 +16,7 @@ import ./threshold { NoisyThreshold }
 // A comparison that skipped `ask` would be a free answer, even after the cutoff.
 claim never uses NoisyThreshold.is_exceeded_by except [Gate.ask]
 claim never uses threshold.draw except [Gate.new, Gate.ask]
+claim never uses NoisyThreshold.move_to except [Gate.set_threshold]
 claim never uses NoisyThreshold.level_to_save except [Gate.to_saved]
 claim never uses threshold.restore except [Gate.restore]
 
@@ -57,13 +58,16 @@ pub unique type Gate {
   // Even a round that never gets its positive answer loses privacy, so the budget has room for it.
   claim if @positives < @policy.cutoff { @ledger.total + @noisy.share <= @policy.budget }
 
-  // These also bind any method that's added later. None can change the policy, give budget back,
-  // or replace the threshold without a positive answer.
+  // These also bind any method that's added later. None can change the budget or the cutoff, give
+  // budget back, or replace the noise without a positive answer. Only one can change the threshold.
   claim every method {
-    @policy == old @policy
+    @policy.budget == old @policy.budget
+      and @policy.cutoff == old @policy.cutoff
       and @positives >= old @positives
-      and (@positives > old @positives or identical(@noisy, old @noisy))
+      and (@positives > old @positives or @noisy.has_noise_of(old @noisy))
   }
+
+  claim every method except [set_threshold] { @policy.threshold == old @policy.threshold }
 
 pub fn Gate.new(policy: Policy) -> Gate uses Random {
   claim result.policy == policy and result.positives == 0 and result.ledger.by_analyst.size == 0
@@ -135,6 +139,19 @@ pub fn Gate.ask(edit self, analyst: Str, count: Int) -> Answer fails Closed uses
   @positives += 1
   @noisy = threshold.draw(@policy.threshold, @policy.share())
   :above
+}
+
+// Sets the threshold for the queries that follow, and returns the one that it replaces. It's free
+// because the round goes on with the same noise, just as if each count had moved the other way.
+internal fn Gate.set_threshold(edit self, new_threshold: Int) -> Int uses nothing {
+  claim @policy.threshold == new_threshold and result == old @policy.threshold
+  claim @positives == old @positives and identical(@ledger, old @ledger)
+  claim never panics
+
+  previous = @policy.threshold
+  @policy.threshold = new_threshold
+  @noisy.move_to(new_threshold)
+  previous
 }
 
 // All that a gate remembers, including its noisy threshold. It's only for a gate's file: anyone

@@ -69,3 +69,20 @@ test "a restored gate has the same policy, ledger and noisy threshold" {
   expect restored.noisy.level_to_save() == stopped.noisy.level_to_save()
   expect restored.noisy.share == 1
 }
+
+test "a change of threshold moves the noisy one by just as much, and draws nothing" (
+  first: Int,
+  changes: List<Int>,
+) {
+  var changed = Gate(Policy { budget: 3, threshold: first, cutoff: 3 }), current = first
+  noise = changed.noisy.level_to_save() - first
+  draws = Random.below.calls.size
+  for next in changes + [Int.max_value(), Int.min_value(), Int.max_value(), first, first] {
+    expect changed.set_threshold(next) == current
+    expect changed.policy == Policy { budget: 3, threshold: next, cutoff: 3 }
+    expect changed.noisy.level_to_save() - next == noise
+    current = next
+  }
+
+  expect Random.below.calls.size == draws
+}

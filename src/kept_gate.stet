@@ -3,6 +3,7 @@
 //
 //     counts = KeptGate.open(path)
 //     answer = counts.ask("ann", 250) catch Closed { return }
+//     previous = counts.set_threshold(500)
 //     spent = counts.ledger().spent_by("ann")
 pub module
 
@@ -51,6 +52,26 @@ pub fn KeptGate.ask(self, analyst: Str, count: Int) -> Answer fails Closed | io.
   })
 
   answer else fail Closed {}
+}
+
+// Sets the threshold for every caller's next query, even if the gate is closed. It costs nothing.
+// Returns the threshold that it replaced, once the change is on disk.
+pub fn KeptGate.set_threshold(self, threshold: Int) -> Int fails io.Error | Damaged
+    uses Clock, Log, Random, Timer, files {
+  // The gate that's in the file is changed, and has been saved as the change left it.
+  claim before Gate.set_threshold(changed, wanted) {
+    gate_file.was_just_read(changed) and wanted == threshold
+  }
+
+  claim if succeeds {
+    last Gate.set_threshold(changed, _) returned previous
+      and result == previous
+      and gate_file.was_saved(changed)
+  }
+
+  claim never panics
+
+  gate_file.update(@path, Set(), (edit kept) => kept.set_threshold(threshold)).1
 }
 
 // What has been spent so far, by this caller and all the others.

@@ -25,6 +25,28 @@ test "a gate that's opened again goes on where it stopped" {
   expect first.ledger().by_analyst.values() == [0, 666_666, 333_333]
 }
 
+test "a new threshold holds for everyone who has the gate open, and spends nothing" {
+  first = KeptGate.create("g", policy)
+  second = KeptGate.open("g")
+  expect first.ask("ann", 3000) == :above
+  spent = first.ledger()
+
+  expect second.set_threshold(5000) == 1000
+  expect first.ledger() == spent
+  expect first.ask("ann", 3000) == :below
+
+  // The threshold that's drawn after a positive answer is around the new one too.
+  expect first.ask("bo", 7000) == :above
+  expect second.ask("bo", 3000) == :below
+
+  expect first.set_threshold(-2000) == 5000
+  expect second.ask("cy", 0) == :above
+
+  expect first.set_threshold(high) == -2000
+  expect second.ask("di", 0) fails Closed {}
+  expect second.ledger().by_analyst.values() == [333_333, 333_333, 333_333]
+}
+
 test "a gate is never made over another, or by opening it" {
   expect KeptGate.open("g") fails io.Error { reason: :missing, .. }
   kept = KeptGate.create("g", policy)
@@ -34,6 +56,7 @@ test "a gate is never made over another, or by opening it" {
 
   io.remove("g")
   expect kept.ask("ann", high) fails io.Error { reason: :missing, .. }
+  expect kept.set_threshold(0) fails io.Error { reason: :missing, .. }
   expect Fs.files.size == 0
 }
 
@@ -42,6 +65,7 @@ test "a damaged gate is refused and left alone" {
   io.save("g", "analyst,count\n")
   expect KeptGate.open("g") fails Damaged {}
   expect kept.ask("ann", high) fails Damaged {}
+  expect kept.set_threshold(0) fails Damaged {}
   expect kept.ledger() fails Damaged {}
   expect io.read_text("g") == "analyst,count\n"
 }
@@ -77,6 +101,18 @@ test "tasks that ask at once take turns" {
   for at, is_paid in was_answered {
     expect kept.ledger().spent_by("analyst {at}") == if is_paid { 333_333 } else { 0 }
   }
+}
+
+test "tasks that change the threshold while others ask lose no change and no spending" {
+  kept = KeptGate.create("g", policy)
+  replaced = simulate(only: [], () => tasks.map_index(3, at => {
+    expect kept.ask("analyst {at}", high) == :above
+    kept.set_threshold(at)
+  }))
+
+  // Each threshold was replaced just once.
+  expect (replaced + [kept.set_threshold(0)]).sorted() == [0, 1, 2, 1000]
+  expect kept.ledger().by_analyst.values() == [333_333, 333_333, 333_333]
 }
 
 // What the analysts have been shown, which outlasts a crash.

@@ -80,6 +80,26 @@ test "a kept gate stays open as often as the model says"
   expect (expected - 0.089).abs() < 0.001 and is_plausible(still_open, trials, expected)
 }
 
+// Each count is at the threshold that was just set, so the model is the same. If a change drew new
+// noise, again about 2.5% would stay open, and the steward could start rounds that nobody pays for.
+test "a gate whose threshold keeps changing stays open as often as the model says"
+    with Fs, Disk, FileInfo, FileControl = FakeDisk.new() {
+  trials = 1_000
+  var still_open = 0
+  for _ in 0..trials {
+    kept = KeptGate.create("g", Policy { budget: 1_000_000, threshold: 10, cutoff: 1 })
+    is_open = [500, 500, -70, 10, 11, 1_000_000].all(threshold => {
+      _ = kept.set_threshold(threshold)
+      kept.ask("ann", threshold) is :below
+    })
+
+    if is_open { still_open += 1 }
+    io.remove("g")
+  }
+
+  expect is_plausible(still_open, trials, round_probability("000000", [10; 6]))
+}
+
 type NearThreshold = Int where -10 <= it <= 30
 type OnePerson = Int where -1 <= it <= 1
 

@@ -46,6 +46,19 @@ pub fn NoisyThreshold.is_exceeded_by(self, count: Int) -> Bool uses Random {
   i128(count) + offset > @unsealed()
 }
 
+// Moves to another threshold with the same noise. Fresh noise would start a round that nobody pays
+// for.
+pub fn NoisyThreshold.move_to(edit self, threshold: Int) uses nothing {
+  claim @threshold == threshold and @share == old @share and @has_noise_of(old self)
+  claim @unsealed() - (old self).unsealed() == threshold - old @threshold
+
+  @threshold = threshold
+}
+
+pub spec fn NoisyThreshold.has_noise_of(self, other: NoisyThreshold) -> Bool {
+  identical(@offset, other.offset)
+}
+
 // This breaks the seal, so package.stet only lets it lead to a gate's file.
 pub fn NoisyThreshold.level_to_save(self) -> i128 { @unsealed() }
 

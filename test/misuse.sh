@@ -36,6 +36,7 @@ rejected unmet-trait 'fn use(g: Gate) -> Gate { copy g }'
 rejected private-field 'fn use(edit g: Gate) { g.positives = 0 }'
 rejected private-field 'fn use(edit g: Gate) { g.policy.cutoff = 9 }'
 rejected private-field 'fn use(edit g: Gate) { g.ledger.charge("ann", 1) }'
+rejected private-field 'fn use(edit g: Gate) { g.policy.threshold = 9 }'
 
 # Nor can it read, print or compare the noisy threshold.
 rejected private-field 'fn use(g: Gate) -> Int { g.noisy.share }'
