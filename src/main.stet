@@ -17,19 +17,25 @@ data Options {
   budget: Millionths?,   // the privacy budget, in millionths of epsilon
   threshold: Int?,       // a count that's over this gets a positive answer, give or take the noise
   cutoff: Cutoff?,       // how many positive answers close the gate
+  new_threshold: Int?,   // change a continued gate's threshold, before LOG is answered
   answers: Bool,         // also print each query's answer
 }
 
 Options is cli.Cli { log as "LOG", gate as "--gate FILE" }
 
 // Which gate answers the log.
-type Source = unkept(Policy) | create(Path, Policy) | resume(Path)
+type Source = unkept(Policy) | create(Path, Policy) | resume(Path, new_threshold: Int?)
 
 fn Options.source(self) -> Source fails cli.Error {
-  if @gate is some(file) {
-    if @budget is none and @threshold is none and @cutoff is none { return :resume(file.path()) }
-    return :create(file.path(), @policy())
+  if @gate is some(file) and @budget is none and @threshold is none and @cutoff is none {
+    return :resume(file.path(), @new_threshold)
   }
+
+  if @new_threshold is not none {
+    fail wrong_usage("--new-threshold needs --gate, and none of --budget, --threshold and --cutoff")
+  }
+
+  if @gate is some(file) { return :create(file.path(), @policy()) }
 
   policy = @policy()
   if @log is none { fail wrong_usage("too few arguments for LOG: expected 1") }
@@ -71,12 +77,14 @@ fn main() -> u8 {
   claim answer_all.calls.size <= 1
   claim never uses Gate.ask except [replay.run]
   claim never uses replay.run except [answer_all]
+  claim never uses Gate.set_threshold except [answer_all]
 
   // The gate is kept just when the steward says so, and is continued if there's no policy.
   claim before answer_all(source, _) {
     any cli.read<Options>(_, _, _, _, _) returned options {
       (source is :unkept(_)) == (options.gate is none)
-        and (source is :resume(_)) == (options.budget is none)
+        and (source is :resume(_, _)) == (options.budget is none)
+        and new_threshold_of(source) == options.new_threshold
     }
   }
 
@@ -92,6 +100,12 @@ fn main() -> u8 {
   claim before report.ledger(reported, refused) {
     any answer_all(_, queries) returned outcome {
       identical(reported, outcome.0) and refused == queries.size - outcome.1.size
+    }
+  }
+
+  claim before report.threshold_change(current, previous) {
+    any answer_all(_, _) returned outcome {
+      current == outcome.0.policy.threshold and previous == outcome.2
     }
   }
 
@@ -118,7 +132,7 @@ fn main() -> u8 {
     queries = query_log.parse(text) catch InvalidLog(e) { return io.report(1, "query-gate: {e}") }
   }
 
-  (replayed, given) = answer_all(source, queries) catch e {
+  (replayed, given, replaced) = answer_all(source, queries) catch e {
     return match e {
       Damaged(damage) => io.report(4, "query-gate: {damage}")
       io.Error(error) if is_wrong_name(source, error) => io.report(2, "query-gate: {error}")
@@ -128,30 +142,55 @@ fn main() -> u8 {
 
   var output = if options.answers { report.answers(queries, given) + "\n" } else { "" }
   output.add(report.ledger(replayed, refused: queries.size - given.size))
+  if replaced is some(previous) {
+    output.add(report.threshold_change(replayed.policy.threshold, previous))
+  }
+
   io.write_stdout(output) catch e { return io.report(3, "query-gate: output was lost: {e}") }
 
   0
 }
 
-// Returns the gate as the queries left it, and its answers. A kept gate has been saved by then.
-fn answer_all(source: Source, queries: [Query]) -> (Gate, List<Answer>) {
+// Returns the gate as the queries left it, its answers, and any threshold that this run replaced.
+// A kept gate has been saved by then.
+fn answer_all(source: Source, queries: [Query]) -> (Gate, List<Answer>, Int?) {
   claim if source is :unkept(_) { succeeds and replay.run.calls.size == 1 }
 
   // Each replay is of all the queries, on a gate of its own.
   claim before replay.run(replayed, asked) {
     asked == queries
       and replay.run.calls.size < Gate.new.calls.size + Gate.restore.calls.size
-      and if source is :resume(_) {
+      and if source is :resume(_, some(wanted)) {
+        last Gate.set_threshold(changed, _) returned _
+          and identical(replayed, changed)
+          and replayed.policy.threshold == wanted
+          and Gate.set_threshold.calls.size == Gate.restore.calls.size
+      } else if source is :resume(_, none) {
         gate_file.was_just_read(replayed)
       } else {
         any Gate.new(_) returned made { identical(replayed, made) }
       }
   }
 
-  claim if source is :resume(_) { Gate.new never called }
+  claim if source is :resume(_, _) { Gate.new never called }
 
-  // With no queries, a gate that exists is only read.
-  spec only_reads = source is :resume(_) and queries.is_empty()
+  // The threshold is changed only on request, in the gate that's in the file.
+  claim before Gate.set_threshold(changed, wanted) {
+    gate_file.was_just_read(changed) and new_threshold_of(source) == wanted
+  }
+
+  claim if succeeds {
+    if new_threshold_of(source) is some(wanted) {
+      result.0.policy.threshold == wanted
+        and last Gate.restore(saved) returned _
+        and result.2 == saved.policy.threshold
+    } else {
+      result.2 is none
+    }
+  }
+
+  // With no queries and no change, a gate that exists is only read.
+  spec only_reads = source is :resume(_, none) and queries.is_empty()
 
   claim if only_reads {
     io.update_private never called and io.save_new_private never called
@@ -174,19 +213,33 @@ fn answer_all(source: Source, queries: [Query]) -> (Gate, List<Answer>) {
     :unkept(policy) => {
       var unkept = Gate(policy)
       given = replay.run(edit unkept, queries)
-      (unkept, given)
+      (unkept, given, none)
     }
     :create(path, policy) => {
-      gate_file.create(
+      (made, given) = gate_file.create(
         path,
         policy,
         analysts_in(queries),
         (edit kept) => replay.run(edit kept, queries),
       )
+
+      (made, given, none)
     }
-    :resume(path) if queries.is_empty() => (gate_file.load(path), [])
-    :resume(path) => {
-      gate_file.update(path, analysts_in(queries), (edit kept) => replay.run(edit kept, queries))
+    :resume(path, none) if queries.is_empty() => (gate_file.load(path), [], none)
+    :resume(path, none) => {
+      (updated, given) = gate_file.update(path, analysts_in(queries), (edit kept) => {
+        replay.run(edit kept, queries)
+      })
+
+      (updated, given, none)
+    }
+    :resume(path, some(wanted)) => {
+      (updated, (given, replaced)) = gate_file.update(path, analysts_in(queries), (edit kept) => {
+        previous = kept.set_threshold(wanted)
+        (replay.run(edit kept, queries), previous)
+      })
+
+      (updated, given, replaced)
     }
   }
 }
@@ -201,21 +254,35 @@ fn analysts_in(queries: [Query]) -> Set<Str> {
 fn is_wrong_name(source: Source, error: io.Error) -> Bool {
   match source {
     :create(_, _) => error.reason is :exists
-    :resume(_) => error.reason is :missing
+    :resume(_, _) => error.reason is :missing
     :unkept(_) => false
   }
 }
 
-// The ledger, after the answers if they were asked for.
+// The ledger, after the answers if they were asked for, and before any change of threshold.
 spec fn is_the_report(output: [u8]) -> Bool {
   any cli.read<Options>(_, _, _, _, _) returned options {
-    last report.ledger returned ledger
-      and if options.answers {
-        last report.answers returned answers and output == answers.bytes + ['\n'] + ledger.bytes
-      } else {
-        output == ledger.bytes
-      }
+    if options.new_threshold is none {
+      is_tables_then(output, options.answers, [])
+    } else {
+      last report.threshold_change returned change
+        and is_tables_then(output, options.answers, change.bytes)
+    }
   }
+}
+
+spec fn is_tables_then(output: [u8], has_answers: Bool, ending: [u8]) -> Bool {
+  last report.ledger returned ledger
+    and if has_answers {
+      last report.answers returned answers
+        and output == answers.bytes + ['\n'] + ledger.bytes + ending
+    } else {
+      output == ledger.bytes + ending
+    }
+}
+
+spec fn new_threshold_of(source: Source) -> Int? {
+  if source is :resume(_, new_threshold) { new_threshold } else { none }
 }
 
 spec fn has_no_log() -> Bool {

@@ -313,7 +313,7 @@ test "a wrong command line or an invalid log makes and changes no gate" with sce
 }
 
 test "a file that's damaged or isn't a gate is refused and left alone" with scenarios {
-  arguments = each("--gate g", "high --gate g")
+  arguments = each("--gate g", "high --gate g", "--gate g --new-threshold 0")
   with_logs(() => {
     intact = run_two_days()
     var damaged: List<List<u8>> = [read_file_bytes("monday") else panic("it's one of the logs")]
@@ -421,4 +421,117 @@ test "several logs are answered as one joined log is" (days: Days, cutoff: Small
 fn answers_in(result: CommandResult) -> List<Text> {
   expect result.exit_code == 0
   result.stdout.cut_text("\n\n").0.lines()[1..].map(row => row.words().list()[1..].join(" "))
+}
+
+// The tests from here on are of a change of threshold. Each count is at least 1000 from it.
+fn run_rows(rows: [Str], arguments: Str) -> CommandResult {
+  run_command("- {arguments}", input: "analyst,count\n{rows.join("\n")}\n")
+}
+
+// Leaves the gate in g open, with 333333 spent and a threshold of 5000, and returns its bytes.
+fn raise_to_5000() -> List<u8> {
+  expect answers_in(run_rows(["ann,3000", "cy,0"], "--gate g {policy} --answers"))
+    == ["above ann", "below cy"]
+  expect run_command("--gate g --new-threshold 5000") == printed("""
+     spent  analyst
+    333333  ann
+         0  cy
+
+    Total spent: 333333 of 1000000 millionths of epsilon
+    Positive answers: 1 of 3, so the gate is open
+    Queries refused: 0
+    Threshold: 5000, was 1000
+    """)
+
+  read_file_bytes("g") else panic("the gate was made")
+}
+
+test "a new threshold holds for this run's log and later ones, and a closed gate stays closed"
+    with scenarios {
+  closed = """
+     spent  analyst
+    666666  ann
+         0  cy
+    333333  bo
+
+    Total spent: 999999 of 1000000 millionths of epsilon
+    Positive answers: 3 of 3, so the gate is closed
+    """
+
+  with_logs(() => {
+    _ = raise_to_5000()
+    expect run_rows(["bo,3000", "ann,7000", "cy,3000"], "--gate g --answers") == printed("""
+      line  answer  analyst
+         2  below   bo
+         3  above   ann
+         4  below   cy
+
+       spent  analyst
+      666666  ann
+           0  cy
+           0  bo
+
+      Total spent: 666666 of 1000000 millionths of epsilon
+      Positive answers: 2 of 3, so the gate is open
+      Queries refused: 0
+      """)
+
+    answers = "line  answer   analyst\n   2  above    bo\n   3  refused  di\n"
+    expect run_rows(["bo,0", "di,0"], "--gate g --new-threshold -2000 --answers")
+      == printed("{answers}\n{closed}\nQueries refused: 1\nThreshold: -2000, was 5000")
+    expect run_command("--gate g --new-threshold 9000")
+      == printed("{closed}\nQueries refused: 0\nThreshold: 9000, was -2000")
+    expect run_command("high --gate g --new-threshold 9000")
+      == printed("{closed}\nQueries refused: 1\nThreshold: 9000, was 9000")
+  })
+}
+
+test "a wrong command line or an invalid log changes no threshold" with scenarios {
+  (arguments, exit_code) = each(
+    ("high {policy} --new-threshold 5000", 2),
+    ("high --new-threshold 5000", 2),
+    ("--new-threshold 5000", 2),
+    ("--gate h --new-threshold 5000", 2),
+    ("--gate h {policy} --new-threshold 5000", 2),
+    ("--gate g {policy} --new-threshold 5000", 2),
+    ("--gate g --threshold 5000", 2),
+    ("--gate g --new-threshold 5000 --cutoff 9", 2),
+    ("--gate g --new-threshold 5000 --budget 9", 2),
+    ("--gate g --new-threshold 5000 --threshold 9", 2),
+    ("--gate g --new-threshold lots", 2),
+    ("--gate g --new-threshold 9223372036854775808", 2),
+    ("gone --gate g --new-threshold 0", 2),
+    ("invalid --gate g --new-threshold 0", 1),
+  )
+  with_logs(() => {
+    before = raise_to_5000()
+    expect is_refused(run_command(arguments), exit_code)
+    expect read_file_bytes("g") == before and read_file_bytes("h") is none
+  })
+}
+
+test "the threshold can go from one end of its range to the other" with scenarios {
+  with_logs(() => {
+    expect run_command("--gate g {policy}").exit_code == 0
+    highest = run_rows(["ann,1000000"], "--gate g --new-threshold 9223372036854775807 --answers")
+    expect answers_in(highest) == ["below ann"]
+
+    lowest = run_rows(["ann,0"], "--gate g --new-threshold -9223372036854775808 --answers")
+    expect answers_in(lowest) == ["above ann"]
+    expect lowest.stdout.ends_with("\nThreshold: -9223372036854775808, was 9223372036854775807\n")
+  })
+}
+
+test "on a full disk, the threshold stays as it was" with scenarios {
+  arguments = each("--new-threshold 100", "--new-threshold 5000", "high --new-threshold 100")
+  with_logs(() => {
+    before = raise_to_5000()
+    main_host().edit_disk((edit disk) => disk.free_bytes = 0)
+    expect is_refused(run_command("--gate g {arguments}"), 4)
+    expect read_file_bytes("g") == before
+
+    main_host().edit_disk((edit disk) => disk.free_bytes = 1_000_000)
+    expect run_command("--gate g --new-threshold 7000").stdout
+      .ends_with("\nThreshold: 7000, was 5000\n")
+  })
 }

@@ -43,6 +43,10 @@ pub fn ledger(replayed: Gate, refused: Int) -> Text uses nothing {
     + "Queries refused: {refused}\n"
 }
 
+pub fn threshold_change(current: Int, previous: Int) -> Text uses nothing {
+  "Threshold: {current}, was {previous}\n"
+}
+
 spec fn outcome_of(given: [Answer], at: Int) -> Str {
   if at < 0 or at >= given.size {
     "refused"
