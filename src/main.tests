@@ -535,3 +535,90 @@ test "on a full disk, the threshold stays as it was" with scenarios {
       .ends_with("\nThreshold: 7000, was 5000\n")
   })
 }
+
+test "a change stands when its report is lost" with scenarios {
+  with_logs(() => {
+    _ = raise_to_5000()
+    tool = start_command("- --gate g --new-threshold 100")
+    tool.close_output()
+    tool.type_text("analyst,count\n")
+    tool.close_input()
+    expect tool.wait_for_exit(1s) == 3
+
+    expect run_command("--gate g --new-threshold 0").stdout.ends_with("\nThreshold: 0, was 100\n")
+  })
+}
+
+// Only a change prints the threshold, so check_all_or_nothing has no way to just read it.
+test "whatever fails, a change and its run's answers are saved together or not at all"
+    with scenarios {
+  with_logs(() => {
+    _ = raise_to_5000()
+    tried = simulate(() => run_rows(["bo,0"], "--gate g --new-threshold -2000"))
+    scenarios.power_loss()
+
+    after = run_command("--gate g --new-threshold 0").stdout
+    if after.ends_with("was -2000\n") {
+      expect after.contains("333333  bo\n") and after.contains("Total spent: 666666 ")
+    } else {
+      expect after.ends_with("was 5000\n") and after.contains("Total spent: 333333 ")
+      expect not after.contains("bo") and tried.stdout == "" and tried.exit_code is not 0 | 3
+    }
+  })
+}
+
+test "a change takes its turn with queries and with other changes" with scenarios {
+  second = each("low --gate g --answers", "high --gate g --new-threshold 7000", "--gate g")
+  with_logs(() => {
+    _ = raise_to_5000()
+    check_concurrent("--gate g --new-threshold -2000", second, reads: ["low --gate g --answers"])
+  })
+}
+
+type Runs = List<(Distance?, Queries)> where it.size <= 5
+
+// There's no noise here. src/privacy.tests checks that a change keeps a gate's noise.
+test "runs that change the threshold match a simple model" (runs: Runs, cutoff: SmallCutoff)
+    with scenarios {
+  budget = Int.max_value()
+  share = budget / cutoff
+  with_tool(() => {
+    expect run_command("--gate g --budget {budget} --threshold 0 --cutoff {cutoff}").exit_code == 0
+    var threshold = 0, positives = 0, spent = Map<Text, Int>()
+    for (change, queries) in runs {
+      var arguments = "- --gate g --answers", last_line = ""
+      if change is some(wanted) {
+        arguments.add(" --new-threshold {wanted}")
+        last_line = "Threshold: {wanted}, was {threshold}\n"
+        threshold = wanted
+      }
+
+      var input = "analyst,count\n", expected = "line answer analyst\n", refusals = 0
+      for at, (analyst, count) in queries {
+        input.add("{analyst},{count}\n")
+        if positives == cutoff {
+          expected.add("{at + 2} refused {analyst}\n")
+          refusals += 1
+        } else if count > threshold {
+          expected.add("{at + 2} above {analyst}\n")
+          spent.get_or_insert(analyst.name, 0) += share
+          positives += 1
+        } else {
+          expected.add("{at + 2} below {analyst}\n")
+          _ = spent.get_or_insert(analyst.name, 0)
+        }
+      }
+
+      state = if positives == cutoff { "closed" } else { "open" }
+      expected += "\nspent analyst\n"
+        + spent.map((analyst, amount) => "{amount} {analyst}\n").join("")
+        + "\nTotal spent: {positives * share} of {budget} millionths of epsilon\n"
+        + "Positive answers: {positives} of {cutoff}, so the gate is {state}\n"
+        + "Queries refused: {refusals}\n{last_line}"
+
+      result = run_command(arguments, input: input)
+      expect result.exit_code == 0 and result.stderr == ""
+      expect without_padding(result.stdout) == expected
+    }
+  })
+}

@@ -28,6 +28,19 @@ cat asked.* | awk '$2 == "above" { print 333333, $3 }' | sort > owed
 [ "$(wc -l < owed)" -eq 3 ] && cmp -s owed paid || broken 'the three who were answered have paid'
 [ -n "$(find g -perm 600)" ] || broken 'a saved gate is private'
 
+# Twenty changes at once each replace a different threshold, and leave the rest as it was.
+"$PROGRAM" --gate g > unchanged
+for i in $(seq 20); do
+  { "$PROGRAM" --gate g --new-threshold "$i" > changed.$i || touch failed; } &
+done
+wait
+[ ! -e failed ] || broken 'every change gets its turn'
+"$PROGRAM" --gate g --new-threshold 0 > changed.last
+[ "$(awk '/^Threshold/ { print $4 }' changed.* | sort -n)" = "$(seq 20; echo 1000)" ] \
+  || broken 'no change is lost'
+"$PROGRAM" --gate g | cmp -s - unchanged || broken 'a change spends nothing'
+[ -n "$(find g -perm 600)" ] || broken 'a changed gate is private'
+
 # Runs are killed at all sorts of moments. No answer that got out is unpaid, and none is refunded.
 "$PROGRAM" --gate killed --budget 1000000000 --threshold 1000 --cutoff 1000 > /dev/null
 log ann,1000000 > high.csv

@@ -40,7 +40,17 @@ import tasks
 import team/gate { Closed, Policy }
 import team/gate/kept_gate { Damaged, KeptGate }
 
+// Keeps the gate open while the script, which it waits for on standard input, changes it.
+fn follow_changes() {
+  opened = KeptGate.open("moving")
+  io.write_stdout("{opened.ask("bo", 3000)}\n")
+  _ = io.read_stdin()
+  Console.print("{opened.ask("bo", 3000)} {opened.set_threshold(8000)}")
+}
+
 fn main() {
+  if io.exists("moving") { return follow_changes() }
+
   if not io.exists("g") {
     made = KeptGate.create("g", Policy { budget: 1_000_000, threshold: 1000, cutoff: 3 })
     io.write_stdout("{made.ask(`Li, "Zoë"`, 1_000_000)}\n")
@@ -72,3 +82,21 @@ printf '%s\n' '666666 above' refused | cmp -s - report || broken 'the service se
 printf x >> g
 ./service > report
 grep -qx damaged report || broken 'the service can tell a damaged gate'
+
+# A service that has a gate open follows the command's threshold, and the command follows its.
+printf '%s\n' analyst,count ann,3000 cy,0 \
+  | "$PROGRAM" - --gate moving --budget 1000000 --threshold 1000 --cutoff 3 > report
+"$PROGRAM" --gate moving --new-threshold 5000 > report
+mkfifo pause
+./service < pause > answers &
+exec 3> pause 4< answers
+read -r answer <&4
+[ "$answer" = below ] || broken 'the service starts with the threshold that was set last'
+"$PROGRAM" --gate moving --new-threshold 1000 > report
+exec 3>&-
+read -r answer <&4
+wait $!
+[ "$answer" = 'above 1000' ] || broken 'the service follows a change without opening the gate again'
+printf '%s\n' analyst,count ann,6000 | "$PROGRAM" - --gate moving --answers > report
+grep -qx '   2  below   ann' report && grep -q '^Total spent: 666666 ' report \
+  || broken 'the command follows the change that the service made'
