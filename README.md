@@ -35,7 +35,7 @@ new budget**.
 |-|-|
 | 1 | The log is invalid. No gate is made or changed. |
 | 2 | An option is wrong, the log can't be read, a gate to make exists, or one to continue doesn't. |
-| 3 | The output was lost. A kept gate's spending stands. |
+| 3 | The output was lost. A kept gate's spending stands, and so does a new threshold. |
 | 4 | The gate's file is damaged, or can't be read or saved. There's no report. |
 
 It holds the log in memory: ten million queries take about 7 seconds and 750 MB, or 2.4 GB with
@@ -72,6 +72,30 @@ Its limits:
   run it again.
 - Only runs on one machine take turns, so don't share the file over a network.
 
+## Changing the threshold
+
+Give a gate that exists `--new-threshold`, with or without a log, and with no policy:
+
+    tmp/query-gate --gate survey.gate --new-threshold 5000
+    tmp/query-gate june.csv --gate survey.gate --new-threshold 6000 --answers
+
+The change comes first, so that run's log and all later ones are answered against the new threshold.
+The report gets one more line at its end:
+
+```text
+Threshold: 6000, was 5000
+```
+
+A change is free, and can be made as often as you like. The budget, the cutoff, the positive answers and
+the ledger stay as they were, so a closed gate stays closed. The noise stays too, and the noisy
+threshold moves by just as much as the plain one. The change is saved together with the run's answers,
+before anything is printed. After a kill or exit 4 it may or may not have been made, and it's safe to
+make it again without the log.
+
+**Don't work the new threshold out from the true counts.** It's printed and it shapes the answers, and
+the budget doesn't pay for what it gives away. Public figures and the gate's earlier answers are safe
+to use.
+
 ## The library
 
 The library is src/gate.stet, with the modules that it builds on: ledger, threshold and noise.
@@ -104,9 +128,12 @@ fn main() {
 ```
 
 Each `ask` takes its turn, reads the whole file and saves it before it returns. So two `KeptGate`s on
-one file are one gate, with one budget. A call fails with `Damaged` or an `io.Error` if the file can't
-be used. In another project, import `team/gate/kept_gate`, and end the package's entry with `trusted` in
-place of the `may use` line, since only a trusted package can lock a file.
+one file are one gate, with one budget. `counts.set_threshold(5000)` changes the threshold as the command
+does, and returns the one that it replaced. Every `KeptGate` on that file uses it from its next query on.
+
+A call fails with `Damaged` or an `io.Error` if the file can't be used. In another project, import
+`team/gate/kept_gate`, and end the package's entry with `trusted` in place of the `may use` line, since
+only a trusted package can lock a file.
 
 A policy needs a budget of at least one millionth for each positive answer, which is checked when it's
 made.
@@ -117,8 +144,11 @@ made.
 - The analysts' ledgers add up to the total spent, and the total never goes over the budget.
 - An answer below the threshold costs nothing. A positive one costs one share, and only the analyst
   who asked pays it. While the gate is open, the budget has room for another share. No method of a
-  gate changes its policy or gives budget back.
+  gate changes its budget or its cutoff, or gives budget back.
 - The noisy threshold is drawn when the gate is made, after each positive answer, and at no other time.
+- A gate's noisy threshold is always the threshold that it was given last, plus the noise that was drawn
+  last. A change of threshold draws nothing, and leaves the budget, the cutoff, the positive answers and
+  the ledger as they were.
 - No answer is given once the cutoff is reached, and no query is refused before then.
 - Each answer compares the count, plus fresh noise, with the current noisy threshold. The sampler is
   asked for a scale of 2 / share for the threshold and 4 / share for the count, with the share in
@@ -130,13 +160,16 @@ made.
 - The bytes that are saved read back as the same gate, with the same policy, ledger, order and noisy
   threshold. Reading them draws no noise, and what's read keeps the first two rules above.
 - Those bytes are refused if they're cut short, or if any one of them is changed.
-- Each query goes to the gate that has just been read from the file, or just been made. The library
-  returns an answer, and the command reports one, only after the gate as it left it has been saved.
-  That a save lasts, and that runs take turns, is only tested.
+- Each query and each change of threshold goes to the gate that has just been read from the file, or
+  just been made. The library returns from either, and the command reports it, only after the gate as
+  it left it has been saved. That a save lasts, and that runs take turns, is only tested.
+- `KeptGate.ask` can't panic except in the sampler, and `set_threshold` can't panic at all.
 
 **Proved of the command,** for every log:
 - It makes at most one gate, with the budget, threshold and cutoff in its options, and none when it's
   continuing one.
+- It changes the threshold just when `--new-threshold` is given, to that number, and before any of the
+  log's queries. The report's extra line is made from that number and the one that was in the file.
 - Each row that the CSV reader finds after the header becomes one query, with the analyst and the
   count that are written there.
 - The gate is asked each query once, in order and unchanged, until it closes. It's asked nothing else,
@@ -145,8 +178,8 @@ made.
 - Once a log is accepted, the command prints that replay's report and nothing else, or else an error
   if the gate's file or the write fails. A long wait for a turn is also noted on standard error. The
   report's tables have each analyst's spending, and with `--answers`, each query's own answer.
-- Given the same names, answers and ledger, the report is the same whatever the noisy threshold and
-  the true counts are.
+- Given the same names, answers, ledger and plain thresholds, the report is the same whatever the noise
+  and the true counts are.
 - It can't panic, except in the sampler.
 
 These proofs start from what the libraries for options, files and CSV return, and end at the rows that
@@ -155,8 +188,8 @@ accepted.
 
 **Enforced by the compiler:**
 - The noisy threshold is sealed inside src/threshold.stet. Neither that module nor the sampler can
-  print or log. Other modules can call nothing there but the draw, the comparison, and the two
-  functions that save and restore it, which lead only to src/gate_file.stet.
+  print or log. Other modules can call nothing there but the draw, the comparison, the move to a new
+  threshold, and the two functions that save and restore it, which lead only to src/gate_file.stet.
 - The library only compares a count with the threshold in `Gate.ask`.
 - A gate can't be printed or copied, and a caller can't set its fields. test/misuse.sh checks that
   code which tries those, or tries to read the noisy threshold or to load a kept gate into memory,
@@ -166,14 +199,15 @@ accepted.
 - That the sampler's steps give the discrete Laplace distribution.
 - That the answers lose no more privacy than the budget. This is the published result for the algorithm
   (Sparse, in Dwork and Roth). For one small policy, tests compare the gate's odds with an exact model,
-  and that model's privacy loss with the budget.
+  even while its threshold changes, and that model's privacy loss with the budget.
 - That the command reads its options and the right file, finds the header's columns and accepts every
   valid log, and that its error messages repeat no count.
 - That two stray quotes in a log can't make a count part of a name, which would print it.
-- The report's layout, and the totals in its last three lines. A test compares the whole report with a
-  simple model's.
-- That no answer goes unpaid and no spending comes back, through kills, power cuts, failing disks and
-  runs that overlap.
+- The report's layout, and the lines after its tables. Tests compare the whole report with a simple
+  model's.
+- That a gate's file from before thresholds could change still opens.
+- That no answer goes unpaid, no spending comes back and no reported change of threshold is lost, through
+  kills, power cuts, failing disks and runs that overlap.
 - That a gate's file is private, and that its size doesn't depend on the answers, so that a full disk
   gives none away.
 
