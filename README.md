@@ -140,7 +140,7 @@ made.
 
 ## What's proved, and what isn't
 
-**Proved of the library,** for every policy and every sequence of queries:
+**Proved of a `Gate`,** for every policy and every sequence of queries:
 - The analysts' ledgers add up to the total spent, and the total never goes over the budget.
 - An answer below the threshold costs nothing. A positive one costs one share, and only the analyst
   who asked pays it. While the gate is open, the budget has room for another share. No method of a
@@ -153,43 +153,53 @@ made.
 - Each answer compares the count, plus fresh noise, with the current noisy threshold. The sampler is
   asked for a scale of 2 / share for the threshold and 4 / share for the count, with the share in
   epsilon.
-- The sampler takes the steps of its published algorithm, and never caps or rounds the result.
+- The sampler, which draws the noise, takes the steps of its published algorithm, and never caps or
+  rounds the result.
 - Making a `Gate` and asking it can't panic, except in the sampler (below).
 
-**Proved of a kept gate:**
-- The bytes that are saved read back as the same gate, with the same policy, ledger, order and noisy
-  threshold. Reading them draws no noise, and what's read keeps the first two rules above.
+**Proved of a kept gate,** which is a `Gate` in a file:
+- The bytes that are saved read back as the same gate, with the same policy, the same ledger in the same
+  order, and the same noisy threshold. Reading them draws no noise, and any gate that's read has a
+  ledger that adds up and is within its budget.
 - Those bytes are refused if they're cut short, or if any one of them is changed.
 - Each query and each change of threshold goes to the gate that has just been read from the file, or
-  just been made. The library returns from either, and the command reports it, only after the gate as
-  it left it has been saved. That a save lasts, and that runs take turns, is only tested.
+  just been made. The library returns an answer or confirms a change, and the command prints one, only
+  after it has been saved. That a save lasts, and that runs take turns, is only tested.
 - `KeptGate.ask` can't panic except in the sampler, and `set_threshold` can't panic at all.
+
+The rest of `KeptGate` is only tested: that it uses the file that you named, that `create` uses your
+policy, that `ledger` returns that gate's ledger, and that `ask` fails with `Closed` only at the cutoff.
 
 **Proved of the command,** for every log:
 - It makes at most one gate, with the budget, threshold and cutoff in its options, and none when it's
   continuing one.
 - It changes the threshold just when `--new-threshold` is given, to that number, and before any of the
-  log's queries. The report's extra line is made from that number and the one that was in the file.
+  log's queries.
 - Each row that the CSV reader finds after the header becomes one query, with the analyst and the
   count that are written there.
 - The gate is asked each query once, in order and unchanged, until it closes. It's asked nothing else,
-  and each analyst is charged for just their own positive answers. If another program changes a kept
-  gate's file during the run, the replay starts over, and only the one that's saved is reported.
-- Once a log is accepted, the command prints that replay's report and nothing else, or else an error
-  if the gate's file or the write fails. A long wait for a turn is also noted on standard error. The
-  report's tables have each analyst's spending, and with `--answers`, each query's own answer.
+  and each analyst is charged for just their own positive answers.
+- Once a log is accepted, the command prints its report and nothing else, or else an error if the
+  gate's file or the output fails. A long wait for a turn is also noted on standard error.
+- The report's tables have each analyst's spending, and with `--answers`, each query's own answer. The
+  lines below them, from "Total spent" to "Threshold", are only tested.
 - Given the same names, answers, ledger and plain thresholds, the report is the same whatever the noise
   and the true counts are.
 - It can't panic, except in the sampler.
 
 These proofs start from what the libraries for options, files and CSV return, and end at the rows that
-are laid out as tables. They don't say that a run finishes, since the sampler loops until a draw is
-accepted.
+are laid out as tables. They don't say that a run finishes: the sampler loops until a draw is accepted,
+and a log or a gate's file that's too large for memory crashes the program.
+
+A run or a call drops its answers unseen and starts over if another program changes the gate's file
+meanwhile. It's proved that the answers you get are the ones that were paid for, but not that it starts
+over only then.
 
 **Enforced by the compiler:**
 - The noisy threshold is sealed inside src/threshold.stet. Neither that module nor the sampler can
-  print or log. Other modules can call nothing there but the draw, the comparison, the move to a new
-  threshold, and the two functions that save and restore it, which lead only to src/gate_file.stet.
+  print or log. Other modules can only draw it, compare a count with it, move it, save it and restore it.
+- Saving shows it to just two other modules, src/gate.stet and src/gate_file.stet. The compiler doesn't
+  stop those two from passing it on, so check any change to them.
 - The library only compares a count with the threshold in `Gate.ask`.
 - A gate can't be printed or copied, and a caller can't set its fields. test/misuse.sh checks that
   code which tries those, or tries to read the noisy threshold or to load a kept gate into memory,
@@ -202,9 +212,9 @@ accepted.
   even while its threshold changes, and that model's privacy loss with the budget.
 - That the command reads its options and the right file, finds the header's columns and accepts every
   valid log, and that its error messages repeat no count.
-- That two stray quotes in a log can't make a count part of a name, which would print it.
-- The report's layout, and the lines after its tables. Tests compare the whole report with a simple
-  model's.
+- That two stray quotes in a log can't make a count part of a name, which would print it. They still
+  can if a row ends in a lone CR (see REVIEWS.md).
+- The report's layout. Tests compare the whole report with a simple model's.
 - That a gate's file from before thresholds could change still opens.
 - That no answer goes unpaid, no spending comes back and no reported change of threshold is lost, through
   kills, power cuts, failing disks and runs that overlap.
@@ -213,8 +223,10 @@ accepted.
 
 **Checked at run time:** overflow in the sampler, which would take over a billion lucky draws in a row.
 
-**Not covered:** the time that an answer takes. Larger noise takes longer to draw, so someone who can
-time a call closely learns something about the noise. Nor is a caller of the library that replaces the
-`Random` port with numbers that it can see or predict, that makes a second gate for the same data, or
-that reads, copies or intercepts a gate's file by itself. If a gate is only read, through a symbolic link
-in another folder, a power cut can still undo a save that hadn't finished but showed in that ledger.
+**Not covered:**
+- The time that an answer takes. Larger noise takes longer to draw, so someone who can time a call
+  closely learns something about the noise.
+- A caller of the library that replaces the `Random` port with numbers that it can see or predict, that
+  makes a second gate for the same data, or that reads, copies or intercepts a gate's file by itself.
+- A ledger that you look at through a symbolic link in another folder. It may show a save that hasn't
+  finished, which a power cut can still undo.
