@@ -1,4 +1,6 @@
 // These tests run the real main on a simulated machine.
+import file_details
+import sim
 import server/scenarios {
   CommandResult, check_all_or_nothing, check_concurrent, main_host, read_file_bytes, run_command,
   set_disk_fault, start_command, write_file,
@@ -619,6 +621,99 @@ test "runs that change the threshold match a simple model" (runs: Runs, cutoff: 
       result = run_command(arguments, input: input)
       expect result.exit_code == 0 and result.stderr == ""
       expect without_padding(result.stdout) == expected
+    }
+  })
+}
+
+// The tests from here on change a gate's files in the middle of a run. Each gate starts as home/g
+// in a folder of its own, where `link` leads to it.
+fn on_machine<R>(action: fn() -> R fails io.Error) -> R {
+  main_host().run_function(() => action() catch e { panic("{e}") })
+}
+
+// `was_saved` is whether the run had replaced the gate by the time that it was paused.
+data Meddled { folder: Path, before: List<u8>, was_saved: Bool, result: CommandResult }
+
+// Runs a command once for each of its file operations, on a new gate that it calls `name`, and
+// calls `meddle` with the gate's folder just before that operation.
+fn meddle_at_each_step(
+  arguments: Str,
+  name: Str,
+  meddle: concurrent fn(Path) fails io.Error,
+) -> List<Meddled> {
+  var runs = List<Meddled>()
+  loop {
+    step = runs.size + 1
+    folder: Path = "./{step}"
+    on_machine(() => io.make_folders("{folder}/home"))
+    on_machine(() => file_details.make_symlink("home/g", "{folder}/link"))
+    expect run_command("--gate {step}/home/g {policy}").exit_code == 0
+    before = on_machine(() => io.read("{folder}/home/g"))
+
+    (result, some(was_saved)) = sim.pause_at_file_operation(
+      step,
+      1m,
+      () => run_command("{arguments} --gate {step}/{name}"),
+      _ => on_machine(() => {
+        held = io.read("{folder}/home/g")
+        meddle(folder)
+        held != before
+      }),
+    ) else return runs
+
+    runs.push(Meddled { folder, before, was_saved, result })
+  }
+}
+
+// Leaves out the run that was paused just before its rename, which is too late to be noticed.
+// README.md gives that limit.
+fn except_last_instant(runs: [Meddled]) -> List<Meddled> {
+  first_saved = runs.find_where(run => run.was_saved) else panic("a run goes on after its rename")
+  runs[..first_saved - 1] + runs[first_saved..]
+}
+
+fn files_in(folder: Path) -> List<Text> {
+  on_machine(() => io.walk(folder, _ => true))
+    .filter_map(entry => if entry.stat.kind is :file { entry.name } else { none })
+}
+
+type Move = file | file_leaving_link | file_and_its_link | folder | folder_leaving_link
+
+// Each of these puts the gate at safe/g.
+fn move_gate(top: Path, move: Move) fails io.Error {
+  if move is :folder | :folder_leaving_link {
+    io.rename("{top}/home", "{top}/safe")
+  } else {
+    io.make_folders("{top}/safe")
+    io.rename("{top}/home/g", "{top}/safe/g")
+  }
+
+  match move {
+    :file | :folder => {}
+    :file_leaving_link => file_details.make_symlink("../safe/g", "{top}/home/g")
+    :folder_leaving_link => file_details.make_symlink("safe", "{top}/home")
+    :file_and_its_link => {
+      io.remove("{top}/link")
+      file_details.make_symlink("safe/g", "{top}/link")
+    }
+  }
+}
+
+test "however and whenever a gate is moved, it's one gate and has paid for what was shown"
+    with scenarios {
+  move = each(Move.all)
+  name = each("home/g", "link")
+  arguments = each("high", "high --new-threshold 5000")
+  with_logs(() => {
+    runs = meddle_at_each_step(arguments, name, folder => move_gate(folder, move))
+    for run in except_last_instant(runs) {
+      expect files_in(run.folder) == ["safe/g"]
+      if run.result.exit_code == 0 {
+        expect run_command("--gate {run.folder.display()}/safe/g").stdout.contains("333333  ann")
+      } else {
+        expect is_refused(run.result, 2) or is_refused(run.result, 4)
+        expect on_machine(() => io.read("{run.folder}/safe/g")) == run.before
+      }
     }
   })
 }
