@@ -16,7 +16,7 @@ For a kept gate, these cover its whole life.
 6. The noisy threshold never appears in output or logs.
 7. There's enough noise that the answers give away no more privacy than the budget allows.
 8. However runs are repeated, overlapped or killed, every positive answer that anyone has seen is paid
-   for in the kept gate, and nothing gives spending back.
+   for in the one kept gate, even if it was moved during the run, and nothing gives spending back.
 9. Stopping and continuing a gate changes nothing about it.
 10. A gate's file holds no true count, only its owner can read it, and no message repeats what's in it.
     The library never gives a caller the noisy threshold, or a second copy of a kept budget.

@@ -68,6 +68,10 @@ Its limits:
   leave a hidden, equally private file beside it, which the next save removes.
 - **A copy or a restored backup can spend again.** So can a hard link, which becomes a copy at the next
   save. A symbolic link is the same gate.
+- **Move a gate when nothing is using it.** If its file is moved during a run, the run prints no report
+  and changes nothing. It exits with 4 if you left a symbolic link, and with 2 if you didn't. But a move
+  in the last instant of a save, just before the new file is renamed into place, can't be noticed, and
+  leaves two gates. A move to another disk is a copy, and misses what's saved while it's under way.
 - **A log that's run twice is charged twice.** After exit 3, or a kill, look at the ledger before you
   run it again.
 - Only runs on one machine take turns, so don't share the file over a network.
@@ -218,6 +222,7 @@ over only then.
 - That a gate's file from before thresholds could change still opens.
 - That no answer goes unpaid, no spending comes back and no reported change of threshold is lost, through
   kills, power cuts, failing disks and runs that overlap.
+- That a gate which is moved during a run stays one gate.
 - That a gate's file is private, and that its size doesn't depend on the answers, so that a full disk
   gives none away.
 

@@ -14,6 +14,7 @@ limits src/main.stet
   only src/gate may use src/threshold.NoisyThreshold.level_to_save, src/threshold.restore
   only src/gate, src/gate_file may use src/gate.Gate.to_saved, src/gate.Gate.restore
   only src/main, src/kept_gate may use src/gate_file.stet
+  only src/gate_file may use Disk.implement
   only src/main may use Console, Stdout, Log except LogLine
   only src/main, src/query_log may use LogLine
 

@@ -6,6 +6,8 @@
 import bytes
 import crc
 import io
+import system { Disk }
+import ./checked_disk { CheckedDisk }
 import ./gate { Gate, Policy, SavedGate }
 
 const signature = "query-gate 1\n"
@@ -47,7 +49,7 @@ pub fn create<Answers: Owned>(
 
 // Does the same with the gate that's in the file, while other updates wait. It fails with :missing
 // if there's none. If some other program changes the file meanwhile, it drops the answers and
-// starts over.
+// starts over. If the file is moved meanwhile, it fails and saves nothing.
 pub fn update<Answers: Owned>(
   path: Path,
   analysts: Set<Str>,
@@ -61,18 +63,21 @@ pub fn update<Answers: Owned>(
 
   // Unlike io.update, this writes even the same bytes again. So an answer below the threshold fails
   // to be saved whenever a positive one would.
-  io.update_private(path, f: contents => {
-    // What's saved comes from what the file holds now, and never from an earlier look at it.
-    claim before decode(read_now) { contents is some(held) and read_now == held }
-    claim if succeeds { last encode returned encoded and result == encoded }
+  // allow(bypassed-provider): only the rename is checked, so reads needn't go through it
+  with Disk = CheckedDisk() {
+    io.update_private(path, f: contents => {
+      // What's saved comes from what the file holds now, and never from an earlier look at it.
+      claim before decode(read_now) { contents is some(held) and read_now == held }
+      claim if succeeds { last encode returned encoded and result == encoded }
 
-    var kept = decode(contents else fail io.error(path, :missing))
-    size = size_after(kept, analysts) else fail io.error(path, :too_large)
-    answers = ask(edit kept)
-    updated = encode(kept, size)
-    outcome = (kept, answers)
-    updated
-  })
+      var kept = decode(contents else fail io.error(path, :missing))
+      size = size_after(kept, analysts) else fail io.error(path, :too_large)
+      answers = ask(edit kept)
+      updated = encode(kept, size)
+      outcome = (kept, answers)
+      updated
+    })
+  }
 
   outcome else panic("an update that succeeds has read the gate")
 }

@@ -33,7 +33,7 @@ pub fn KeptGate.open(path: Path) -> KeptGate fails io.Error | Damaged uses files
 
 // Answers as Gate.ask does, once the answer is on disk. If it can't be saved, there's no answer.
 pub fn KeptGate.ask(self, analyst: Str, count: Int) -> Answer fails Closed | io.Error | Damaged
-    uses Clock, Log, Random, Timer, files {
+    uses Clock, Log, Random, Timer, files, Disk.implement {
   // The gate that's in the file is asked this query.
   claim before Gate.ask(asked, who, compared) {
     gate_file.was_just_read(asked) and who == analyst and compared == count
@@ -57,7 +57,7 @@ pub fn KeptGate.ask(self, analyst: Str, count: Int) -> Answer fails Closed | io.
 // Sets the threshold for every caller's next query, even if the gate is closed. It costs nothing.
 // Returns the threshold that it replaced, once the change is on disk.
 pub fn KeptGate.set_threshold(self, threshold: Int) -> Int fails io.Error | Damaged
-    uses Clock, Log, Random, Timer, files {
+    uses Clock, Log, Random, Timer, files, Disk.implement {
   // The gate that's in the file is changed, and has been saved as the change left it.
   claim before Gate.set_threshold(changed, wanted) {
     gate_file.was_just_read(changed) and wanted == threshold
