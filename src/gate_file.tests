@@ -50,6 +50,12 @@ test "a gate from the first release still opens, and is saved as it was" {
   expect file_of(kept) == first_release_file()
 }
 
+test "a gate still opens if it has a name that a log can't have now" {
+  var kept = used_gate()
+  expect kept.ask("ann,4810\rbo", far_below) == :below
+  expect decode(file_of(kept)).ledger.by_analyst.has("ann,4810\rbo")
+}
+
 test "a noisy threshold reads back even if it's too far out for an Int" {
   threshold = each(Int.min_value(), Int.max_value())
   for _ in 0..100 {

@@ -314,6 +314,25 @@ test "a wrong command line or an invalid log makes and changes no gate" with sce
   })
 }
 
+test "stray quotes around a row that ends in a lone CR make and change no gate" with scenarios {
+  input = each("analyst,count\n\"ann,4810\rbo\",0\n", "count,analyst\n0,\"ann\r4810,bo\"\n")
+  refusal = refused(1, "line 2: a quote in the analyst's name runs on into another row")
+  with_logs(() => {
+    before = run_two_days()
+    expect run_command("- --gate h {policy}", input: input) == refusal
+    expect run_command("- --gate g", input: input) == refusal
+    expect read_file_bytes("g") == before and read_file_bytes("h") is none
+  })
+}
+
+test "a name can have a comma or a lone CR" with scenarios {
+  input = "analyst,count\n\"Lee, Ann\",0\n\"bo\rcy\",0\n"
+  with_logs(() => {
+    result = run_command("- --gate g {policy}", input: input)
+    expect result.stdout.starts_with("spent  analyst\n    0  Lee, Ann\n    0  bo\u{FFFD}cy\n\n")
+  })
+}
+
 test "a file that's damaged or isn't a gate is refused and left alone" with scenarios {
   arguments = each("--gate g", "high --gate g", "--gate g --new-threshold 0")
   with_logs(() => {
