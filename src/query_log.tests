@@ -38,6 +38,43 @@ test "a name can have a comma, and an ignored cell can have line breaks too" {
   ]
 }
 
+// A log that's pasted together may end each row in a different way.
+const line_endings: List<Text> = [
+  "\n",
+  "\r\n",
+  "\r",
+  "\n\r",
+  "\u{B}",
+  "\u{C}",
+  "\u{85}",
+  "\u{2028}",
+  "\u{2029}",
+]
+
+// Only the counts have a 7 in them. A name is all of a row that's ever printed or kept.
+test "however its rows end, no two stray quotes make a count part of a name" {
+  (header, row) = each(
+    ("analyst,count", "a,7"),
+    ("count,analyst", "7,a"),
+    ("note,analyst,count", "n,a,7"),
+    ("count,analyst,note", "7,a,n"),
+  )
+  for first_ending in line_endings {
+    for second_ending in line_endings {
+      rows = "{row}{first_ending}{row}{second_ending}{row}\n".char_list()
+      for second in 0..=rows.size {
+        for first in 0..=second {
+          var damaged = copy rows
+          damaged.insert(second, '"')
+          damaged.insert(first, '"')
+          queries = parse("{header}\n" + damaged.map(c => "{c}").join("")) catch _ { continue }
+          expect queries.filter(query => query.analyst.has('7')) == []
+        }
+      }
+    }
+  }
+}
+
 test "a log needs its header" {
   log = each("", "ann,12\n", "analyst,total\nann,12\n")
   expect parse(log) fails InvalidLog { line: 1, problem: :missing_column }
