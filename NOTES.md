@@ -25,6 +25,7 @@ For a kept gate, these cover its whole life.
 13. Each query is answered against the threshold that was set last.
 14. Changing the threshold leaves the budget, the cutoff, the positive answers and the ledger as they
     were.
+15. A stray quote never gets a true count printed or kept, whatever the log's line endings.
 
 ## Other rules
 - There's no seed, since whoever knew it could work out the noisy threshold. So a replay can't be
@@ -48,7 +49,8 @@ For a kept gate, these cover its whole life.
   alike. A log's names are trimmed and can't be blank or wholly invisible, and a control character in
   a name is printed as U+FFFD.
 - A log's name can't have both a comma and a line break. That's what stray quotes in two rows make,
-  and it would have a true count in it.
+  and it would have a true count in it. A line break is LF, CR, VT, FF, U+0085, U+2028 or U+2029. A gate
+  that already holds such a name still opens, and still shows it.
 - A count in a log is any whole number that fits in 64 bits, even a negative one. The header's names
   can be in any case, and only `analyst` and `count` can't be repeated.
 - One bad row refuses the whole log, before any query is answered. The message gives the line, and

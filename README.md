@@ -216,8 +216,8 @@ over only then.
   even while its threshold changes, and that model's privacy loss with the budget.
 - That the command reads its options and the right file, finds the header's columns and accepts every
   valid log, and that its error messages repeat no count.
-- That two stray quotes in a log can't make a count part of a name, which would print it. They still
-  can if a row ends in a lone CR (see REVIEWS.md).
+- That two stray quotes in a log can't make a count part of a name, which would print it, whatever the
+  log's line endings.
 - The report's layout. Tests compare the whole report with a simple model's.
 - That a gate's file from before thresholds could change still opens.
 - That no answer goes unpaid, no spending comes back and no reported change of threshold is lost, through

@@ -152,4 +152,9 @@ fn read_query(rows: csv.Reader, columns: Columns) -> Query {
 
 // Stray quotes in two rows make one cell of all that's between them, which includes a true count.
 // Names are printed, so such a cell mustn't become one.
-fn spans_rows(cell: Str) -> Bool { cell.has('\n') and cell.has(',') }
+fn spans_rows(cell: Str) -> Bool { cell.has(',') and cell.chars.any(is_line_break) }
+
+// The CSV reader only ends a row at LF or CR LF, but the log's author may have used any of these.
+fn is_line_break(c: Char) -> Bool {
+  c is '\n' | '\u{B}' | '\u{C}' | '\r' | '\u{85}' | '\u{2028}' | '\u{2029}'
+}
