@@ -736,3 +736,24 @@ test "however and whenever a gate is moved, it's one gate and has paid for what 
     }
   })
 }
+
+// The simulated machine runs commands as root.
+const steward = 1234
+
+fn owner_and_mode(path: Path) -> (Int, Int) {
+  found = on_machine(() => file_details.metadata(path, follow: false)) else panic("it's there")
+  (found.user, found.mode)
+}
+
+test "root can look at a steward's gate, but can't save it" with scenarios {
+  arguments = each("high", "low", "--new-threshold 5000")
+  with_logs(() => {
+    before = run_two_days()
+    on_machine(() => file_details.chown("g", steward, none))
+
+    result = run_command("{arguments} --gate g")
+    expect owner_and_mode("g") == (steward, 0o600) and read_file_bytes("g") == before
+    expect is_refused(result, 4) and result.stderr.contains("only its owner can save it")
+    expect run_command("--gate g").stdout.contains("666666  ann")
+  })
+}

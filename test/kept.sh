@@ -41,6 +41,16 @@ wait
 "$PROGRAM" --gate g | cmp -s - unchanged || broken 'a change spends nothing'
 [ -n "$(find g -perm 600)" ] || broken 'a changed gate is private'
 
+# Root doesn't take a gate from its steward. Only root can give one away to try that.
+cp g before
+if chown 1234 g 2> /dev/null; then
+  code=0
+  log ann,0 | "$PROGRAM" - --gate g > report 2> errors || code=$?
+  [ -n "$(find g -user 1234 -perm 600)" ] && cmp -s before g || broken "a gate stays its owner's"
+  [ $code = 4 ] && [ ! -s report ] && grep -q 'only its owner' errors || broken 'root is told why'
+  "$PROGRAM" --gate g | cmp -s - unchanged || broken 'root can still look'
+fi
+
 # Runs are killed at all sorts of moments. No answer that got out is unpaid, and none is refunded.
 "$PROGRAM" --gate killed --budget 1000000000 --threshold 1000 --cutoff 1000 > /dev/null
 log ann,1000000 > high.csv
