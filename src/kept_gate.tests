@@ -1,4 +1,5 @@
 import clock { FakeRandom }
+import file_details
 import sim
 import system { FakeDisk }
 import tasks
@@ -68,6 +69,38 @@ test "a damaged gate is refused and left alone" {
   expect kept.set_threshold(0) fails Damaged {}
   expect kept.ledger() fails Damaged {}
   expect io.read_text("g") == "analyst,count\n"
+}
+
+type Saving = low_query | high_query | new_threshold
+
+fn save_by(kept: KeptGate, saving: Saving) {
+  match saving {
+    :low_query => _ = kept.ask("ann", 0)
+    :high_query => _ = kept.ask("ann", high)
+    :new_threshold => _ = kept.set_threshold(5000)
+  }
+}
+
+test "whoever calls, a gate stays its owner's, and just its owner can save it" {
+  owner = each(0, 1234)
+  caller = each(0, 1234, 5678)
+  _ = KeptGate.create("g", policy)
+  file_details.chown("g", owner, none)
+  file_details.chmod("g", each(0o600, 0o666))
+  file_details.make_symlink("g", "link")
+  before = io.read("g")
+
+  Fs.user = caller
+  kept = KeptGate.open(if each(true, false) { "g" } else { "link" })
+  var was_saved = true
+  save_by(kept, each(Saving.all)) catch io.Error { reason: :denied, .. } { was_saved = false }
+
+  found = file_details.metadata("g", follow: false) else panic("the gate is still there")
+  expect found.user == owner and was_saved == (caller == owner)
+  expect if was_saved { found.mode == 0o600 } else { io.read("g") == before }
+
+  // A hidden file of someone else's would lock the owner out too.
+  expect io.list_names(".") == ["g", "link"]
 }
 
 test "how much room the disk has decides whether there's an answer, and the count doesn't" {

@@ -757,3 +757,16 @@ test "root can look at a steward's gate, but can't save it" with scenarios {
     expect run_command("--gate g").stdout.contains("666666  ann")
   })
 }
+
+test "a gate that's given away during a run stays its new owner's" with scenarios {
+  name = each("home/g", "link")
+  with_logs(() => {
+    runs =
+      meddle_at_each_step("high", name, top => file_details.chown("{top}/home/g", steward, none))
+    for run in except_last_instant(runs) {
+      expect files_in(run.folder) == ["home/g"]
+      expect owner_and_mode("{run.folder}/home/g") == (steward, 0o600)
+      expect if run.was_saved { run.result.exit_code == 0 } else { is_refused(run.result, 4) }
+    }
+  })
+}
