@@ -26,6 +26,7 @@ For a kept gate, these cover its whole life.
 14. Changing the threshold leaves the budget, the cutoff, the positive answers and the ledger as they
     were.
 15. A stray quote never gets a true count printed or kept, whatever the log's line endings.
+16. A save never takes a gate from its owner.
 
 ## Other rules
 - There's no seed, since whoever knew it could work out the noisy threshold. So a replay can't be
@@ -63,6 +64,8 @@ For a kept gate, these cover its whole life.
   query saves it, even one that's refused, and so does any change, even to the same number. So a closed
   gate on a full disk gives exit 4.
 - A run waits for its turn for as long as it takes. One that only reads doesn't wait.
+- A run on another user's gate is refused when it gets its turn, before any query is asked. It has a
+  hidden file for that instant, and if it's killed just then, that file may have to be removed by hand.
 - After a failed save, the gate is as it was before or as it would have been after. So an answer that
   nobody saw may have been paid for, and a change of threshold may have been made.
 - A saved file has room for each analyst in the run that closed the gate, even those who were refused,

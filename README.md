@@ -36,7 +36,7 @@ new budget**.
 | 1 | The log is invalid. No gate is made or changed. |
 | 2 | An option is wrong, the log can't be read, a gate to make exists, or one to continue doesn't. |
 | 3 | The output was lost. A kept gate's spending stands, and so does a new threshold. |
-| 4 | The gate's file is damaged, or can't be read or saved. There's no report. |
+| 4 | The gate's file is damaged, or can't be read or saved, as when it's another user's. There's no report. |
 
 It holds the log in memory: ten million queries take about 7 seconds and 750 MB, or 2.4 GB with
 `--answers`. Keeping the gate adds about a tenth to that time, and half a second for each million
@@ -66,6 +66,9 @@ Its limits:
 - **Guard the file like the data.** It holds the noisy threshold, so only its owner can read it (mode
   0600). Its checksum catches damage, but not someone who rewrites it on purpose. A killed run may
   leave a hidden, equally private file beside it, which the next save removes.
+- **Only a gate's owner can save it.** For anyone else, even root, a run that has a query or a new
+  threshold exits with 4, says why, and changes nothing. Root can still look at the ledger. To hand a
+  gate over, `chown` it when nothing is using it, since a save can't notice that in its last instant.
 - **A copy or a restored backup can spend again.** So can a hard link, which becomes a copy at the next
   save. A symbolic link is the same gate.
 - **Move a gate when nothing is using it.** If its file is moved during a run, the run prints no report
@@ -135,9 +138,12 @@ Each `ask` takes its turn, reads the whole file and saves it before it returns. 
 one file are one gate, with one budget. `counts.set_threshold(5000)` changes the threshold as the command
 does, and returns the one that it replaced. Every `KeptGate` on that file uses it from its next query on.
 
-A call fails with `Damaged` or an `io.Error` if the file can't be used. In another project, import
-`team/gate/kept_gate`, and end the package's entry with `trusted` in place of the `may use` line, since
-only a trusted package can lock a file.
+A call fails with `Damaged` or an `io.Error` if the file can't be used. The command's limits hold here
+too, so `ask` and `set_threshold` fail with `:denied`, and change nothing, if the gate is another user's.
+
+In another project, import `team/gate/kept_gate`, and end the package's entry with `trusted` in place of
+the `may use` line, since only a trusted package can lock a file. `stet needs` lists the opt-out
+`Disk.implement`, which is how a save checks the gate's file just before it replaces it.
 
 A policy needs a budget of at least one millionth for each positive answer, which is checked when it's
 made.
@@ -222,7 +228,7 @@ over only then.
 - That a gate's file from before thresholds could change still opens.
 - That no answer goes unpaid, no spending comes back and no reported change of threshold is lost, through
   kills, power cuts, failing disks and runs that overlap.
-- That a gate which is moved during a run stays one gate.
+- That a gate which is moved during a run stays one gate, and that a save never changes whose it is.
 - That a gate's file is private, and that its size doesn't depend on the answers, so that a full disk
   gives none away.
 

@@ -49,7 +49,7 @@ pub fn create<Answers: Owned>(
 
 // Does the same with the gate that's in the file, while other updates wait. It fails with :missing
 // if there's none. If some other program changes the file meanwhile, it drops the answers and
-// starts over. If the file is moved meanwhile, it fails and saves nothing.
+// starts over. It fails and saves nothing if the file is moved meanwhile, or is another user's.
 pub fn update<Answers: Owned>(
   path: Path,
   analysts: Set<Str>,
@@ -59,12 +59,12 @@ pub fn update<Answers: Owned>(
   claim if succeeds { io.update_private returned _ }
 
   check_is_file(path)
-  var outcome: (Gate, Answers)? = none
+  var outcome: (Gate, Answers)? = none, disk = CheckedDisk()
 
   // Unlike io.update, this writes even the same bytes again. So an answer below the threshold fails
   // to be saved whenever a positive one would.
   // allow(bypassed-provider): only the rename is checked, so reads needn't go through it
-  with Disk = CheckedDisk() {
+  with Disk = edit disk {
     io.update_private(path, f: contents => {
       // What's saved comes from what the file holds now, and never from an earlier look at it.
       claim before decode(read_now) { contents is some(held) and read_now == held }
@@ -77,6 +77,9 @@ pub fn update<Answers: Owned>(
       outcome = (kept, answers)
       updated
     })
+  } catch io.Error(e) {
+    if not disk.found_other_owner { fail e }
+    fail io.Error { ..e, path: "{e.path} (only its owner can save it)" }
   }
 
   outcome else panic("an update that succeeds has read the gate")
