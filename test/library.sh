@@ -48,7 +48,15 @@ fn follow_changes() {
   Console.print("{opened.ask("bo", 3000)} {opened.set_threshold(8000)}")
 }
 
+// Has 2,000 tasks ask one gate at the same time, and prints how many got each answer.
+fn ask_in_a_crowd(count: Int) {
+  opened = KeptGate.open("crowded")
+  answers = tasks.map_index(2000, at => "{opened.ask("u{at % 10}", count)}" catch Closed { "closed" })
+  Console.print("{["below", "above", "closed"].map(given => answers.count(it => it == given))}")
+}
+
 fn main() {
+  if Env.args() is [argument] and argument.to_int() is some(count) { return ask_in_a_crowd(count) }
   if io.exists("moving") { return follow_changes() }
 
   if not io.exists("g") {
@@ -100,3 +108,16 @@ wait $!
 printf '%s\n' analyst,count ann,6000 | "$PROGRAM" - --gate moving --answers > report
 grep -qx '   2  below   ann' report && grep -q '^Total spent: 666666 ' report \
   || broken 'the command follows the change that the service made'
+
+# A crowd of tasks all get their turn, under the usual limit on open files.
+crowd() {
+  rm -f crowded
+  "$PROGRAM" --gate crowded --budget 1000000 --threshold 1000 --cutoff 3 > report
+  (ulimit -n 1024; ./service "$1" > report 2>&1) || broken 'no task in a crowd fails'
+  [ "$(cat report)" = "$2" ] || broken 'each task in a crowd gets its answer'
+  "$PROGRAM" --gate crowded > report
+}
+crowd 0 '[2000, 0, 0]'
+[ "$(grep -cx ' *0  u[0-9]' report)" = 10 ] || broken 'a crowd of low counts spends nothing'
+crowd 9999 '[0, 3, 1997]'
+grep -q '^Total spent: 999999 ' report || broken 'a crowd shares one budget'
