@@ -148,6 +148,63 @@ test "tasks that change the threshold while others ask lose no change and no spe
   expect kept.ledger().by_analyst.values() == [333_333, 333_333, 333_333]
 }
 
+type Call = ask | set_threshold | ledger | open_and_ask
+
+fn call_on(kept: KeptGate, call: Call) {
+  match call {
+    :ask => _ = kept.ask("ann", 0)
+    :set_threshold => _ = kept.set_threshold(5000)
+    :ledger => _ = kept.ledger()
+    :open_and_ask => _ = KeptGate.open("g").ask("ann", 0)
+  }
+}
+
+test "a crowd of calls holds only a few files open, and never has to try again for a turn" {
+  call = each(Call.all)
+  kept = KeptGate.create("g", policy)
+  call_on(kept, call)
+  tries_alone = Disk.draft_in_turn.calls.size
+
+  always(
+    () => Fs.open_count() <= 5,
+    () => {
+      simulate(only: [], () => tasks.each_index(20, _ => call_on(kept, call)))
+    },
+  )
+
+  expect Disk.draft_in_turn.calls.size == tries_alone + if call is :ledger { 0 } else { 20 }
+}
+
+// Has the turn at g for a minute, as another program might.
+fn hold_turn() {
+  io.update_private("g", f: contents => {
+    _ = tasks.sleep(1m)
+    copy contents else []
+  })
+}
+
+test "calls that wait for a gate can give up, and hold up no reader and no other gate" {
+  kept = KeptGate.create("g", policy)
+  other = KeptGate.create("h", policy)
+  start = Clock.monotonic()
+  _ = tasks.all(hold_turn, () => tasks.each_index(4, at => {
+    _ = tasks.sleep(1s * (at + 1))
+    match at {
+      0 | 2 => expect kept.ask("ann", high) == :above
+      1 => expect tasks.limit_waits(5s, () => kept.ask("bo", high)) fails io.Error {
+        reason: :busy,
+        ..,
+      }
+      else => {
+        expect KeptGate.open("g").ledger().total == 0 and other.ask("cy", 0) == :below
+        expect Clock.monotonic() - start < 5s
+      }
+    }
+  }))
+
+  expect kept.ledger().by_analyst == Map.of_pairs([("ann", 666_666)])
+}
+
 // What the analysts have been shown, which outlasts a crash.
 port Screen {
   positive()
