@@ -64,6 +64,10 @@ For a kept gate, these cover its whole life.
   query saves it, even one that's refused, and so does any change, even to the same number. So a closed
   gate on a full disk gives exit 4.
 - A run waits for its turn for as long as it takes. One that only reads doesn't wait.
+- A library call that's waiting in line fails with `:busy` at its task's deadline, or `:canceled` if the
+  task is canceled, and has changed nothing. `open` and `ledger` wait only for other reads.
+- The lines are kept by the port `Slots`, which `main` and tests get by default. A caller that's an
+  export has to provide it, and so does a test, inside any `sim.with_crashes`.
 - A run on another user's gate is refused when it gets its turn, before any query is asked. It has a
   hidden file for that instant, and if it's killed just then, that file may have to be removed by hand.
 - After a failed save, the gate is as it was before or as it would have been after. So an answer that

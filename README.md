@@ -138,6 +138,11 @@ Each `ask` takes its turn, reads the whole file and saves it before it returns. 
 one file are one gate, with one budget. `counts.set_threshold(5000)` changes the threshold as the command
 does, and returns the one that it replaced. Every `KeptGate` on that file uses it from its next query on.
 
+Any number of tasks can call at once. They wait in line, and take about as long as the same calls would
+one after another. That holds even if each opens the gate for itself, so long as they spell its path
+alike. Each other spelling, core or process has a line of its own, whose first task waits with a file
+open. So hundreds of those are slow, and can reach the limit on open files.
+
 A call fails with `Damaged` or an `io.Error` if the file can't be used. The command's limits hold here
 too, so `ask` and `set_threshold` fail with `:denied`, and change nothing, if the gate is another user's.
 
@@ -229,6 +234,7 @@ over only then.
 - That no answer goes unpaid, no spending comes back and no reported change of threshold is lost, through
   kills, power cuts, failing disks and runs that overlap.
 - That a gate which is moved during a run stays one gate, and that a save never changes whose it is.
+- That all of a crowd of tasks get their turn, with only a few files open.
 - That a gate's file is private, and that its size doesn't depend on the answers, so that a full disk
   gives none away.
 

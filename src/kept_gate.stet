@@ -8,6 +8,8 @@
 pub module
 
 import io
+import tasks
+import server/slots { Slots }
 import ./gate { Answer, Closed, Gate, Policy }
 import ./gate_file
 import ./ledger { Ledger }
@@ -26,14 +28,15 @@ pub fn KeptGate.create(path: Path, policy: Policy) -> KeptGate fails io.Error
 }
 
 // Fails with :missing if there's no such file.
-pub fn KeptGate.open(path: Path) -> KeptGate fails io.Error | Damaged uses files {
-  _ = gate_file.load(path)
+pub fn KeptGate.open(path: Path) -> KeptGate fails io.Error | Damaged
+    uses Clock, Log, Slots, files, tasks {
+  _ = in_line(path, :reading, () => gate_file.load(path))
   KeptGate { path }
 }
 
 // Answers as Gate.ask does, once the answer is on disk. If it can't be saved, there's no answer.
 pub fn KeptGate.ask(self, analyst: Str, count: Int) -> Answer fails Closed | io.Error | Damaged
-    uses Clock, Log, Random, Timer, files, Disk.implement {
+    uses Clock, Log, Random, Slots, Timer, files, tasks, Disk.implement {
   // The gate that's in the file is asked this query.
   claim before Gate.ask(asked, who, compared) {
     gate_file.was_just_read(asked) and who == analyst and compared == count
@@ -47,8 +50,10 @@ pub fn KeptGate.ask(self, analyst: Str, count: Int) -> Answer fails Closed | io.
 
   claim never panics except [noise.geometric, noise.exp_chance]
 
-  (_, answer) = gate_file.update<Answer?>(@path, Set.of([analyst]), (edit kept) => {
-    kept.ask(analyst, count) catch Closed { none }
+  (_, answer) = in_line(@path, :saving, () => {
+    gate_file.update<Answer?>(@path, Set.of([analyst]), (edit kept) => {
+      kept.ask(analyst, count) catch Closed { none }
+    })
   })
 
   answer else fail Closed {}
@@ -57,7 +62,7 @@ pub fn KeptGate.ask(self, analyst: Str, count: Int) -> Answer fails Closed | io.
 // Sets the threshold for every caller's next query, even if the gate is closed. It costs nothing.
 // Returns the threshold that it replaced, once the change is on disk.
 pub fn KeptGate.set_threshold(self, threshold: Int) -> Int fails io.Error | Damaged
-    uses Clock, Log, Random, Timer, files, Disk.implement {
+    uses Clock, Log, Random, Slots, Timer, files, tasks, Disk.implement {
   // The gate that's in the file is changed, and has been saved as the change left it.
   claim before Gate.set_threshold(changed, wanted) {
     gate_file.was_just_read(changed) and wanted == threshold
@@ -71,10 +76,23 @@ pub fn KeptGate.set_threshold(self, threshold: Int) -> Int fails io.Error | Dama
 
   claim never panics
 
-  gate_file.update(@path, Set(), (edit kept) => kept.set_threshold(threshold)).1
+  in_line(@path, :saving, () => {
+    gate_file.update(@path, Set(), (edit kept) => kept.set_threshold(threshold)).1
+  })
 }
 
 // What has been spent so far, by this caller and all the others.
-pub fn KeptGate.ledger(self) -> Ledger fails io.Error | Damaged uses files {
-  gate_file.load(@path).ledger
+pub fn KeptGate.ledger(self) -> Ledger fails io.Error | Damaged
+    uses Clock, Log, Slots, files, tasks {
+  in_line(@path, :reading, () => gate_file.load(@path)).ledger
+}
+
+// Readers have a line of their own, so that they never wait for another program's save.
+type Line = reading | saving
+
+// Lets this program's tasks go to a gate's file one at a time. Otherwise each would hold a file
+// open while it waited, and keep trying for the lock. It's still that lock that keeps saves apart.
+fn in_line<R>(path: Path, line: Line, use_file: fn() -> R fails io.Error | Damaged) -> R {
+  slots.run_when_free("query-gate {line} {path.display()}", () => 1, forever, use_file)
+    else fail io.error(path, if tasks.cancel_reason() is :timed_out { :busy } else { :canceled })
 }

@@ -231,7 +231,10 @@ fn look_and_ask() {
 test "whatever fails, all that was shown has been paid for" with Screen = Audience {} {
   _ = KeptGate.create("g", policy)
   simulate(() => sim.with_crashes(() => {
-    look_and_ask() catch _ {}
+    // A crash ends the program's lines too.
+    with Slots = slots.SlotTable.new() {
+      look_and_ask() catch _ {}
+    }
   }))
 
   Disk.restart(Sim.below(9))
