@@ -34,3 +34,10 @@ log ann,9999 ann,9999 ann,9999 | "$PROGRAM" - --gate safe/g --answers > report
 meddle moved 'mv g safe/g'
 [ $code = 2 ] && [ ! -s report ] || broken 'a gate that has gone is missing'
 [ ! -e g ] && cmp -s before safe/g || broken 'a gate that has gone is not made again'
+
+meddle tidied 'rm .g.*saving~'
+[ $code = 4 ] && [ ! -s report ] && cmp -s before g || broken 'a run without its hidden file fails'
+grep -q "can't be read or saved" errors && ! grep -q 'no such file' errors \
+  || broken "a gate that's there isn't called missing"
+log ann,9999 | "$PROGRAM" - --gate g --answers | grep -q above && has_total g 333333 \
+  || broken 'the next run works'
