@@ -183,6 +183,16 @@ fn hold_turn() {
   })
 }
 
+test "a gate isn't called missing when it's only its hidden file that has gone" {
+  call = each(Call.ask, :set_threshold)
+  kept = KeptGate.create("g", policy)
+  before = io.read("g")
+  Disk.publish.answer_next(:failed(:missing))
+
+  expect call_on(kept, call) fails io.Error { reason: :changed, .. }
+  expect io.read("g") == before
+}
+
 test "calls that wait for a gate can give up, and hold up no reader and no other gate" {
   kept = KeptGate.create("g", policy)
   other = KeptGate.create("h", policy)

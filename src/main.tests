@@ -737,6 +737,40 @@ test "however and whenever a gate is moved, it's one gate and has paid for what 
   })
 }
 
+type Upset = remove_hidden_file | swap_folder | remove_gate | moved(Move)
+
+fn upset_gate(top: Path, upset: Upset) fails io.Error {
+  match upset {
+    :remove_hidden_file => for name in io.list_names("{top}/home") {
+      if name != "g" { io.remove("{top}/home/{name}") }
+    }
+    :swap_folder => {
+      io.make_folders("{top}/new")
+      io.copy_file("{top}/home/g", "{top}/new/g")
+      io.remove_tree("{top}/home")
+      io.rename("{top}/new", "{top}/home")
+    }
+    :remove_gate => io.remove("{top}/home/g")
+    :moved(move) => move_gate(top, move)
+  }
+}
+
+test "whatever happens during a run, it calls a gate missing just when it is" with scenarios {
+  upset = each(
+    [Upset.remove_hidden_file, :swap_folder, :remove_gate] + Move.all.map(it => Upset.moved(it))
+  )
+  name = each("home/g", "link")
+  arguments = each("high", "")
+  with_logs(() => {
+    for run in meddle_at_each_step(arguments, name, top => upset_gate(top, upset)) {
+      if run.result.exit_code == 0 { continue }
+      is_missing = run_command("--gate {run.folder.display()}/{name}").exit_code == 2
+      expect is_refused(run.result, if is_missing { 2 } else { 4 })
+      expect run.result.stderr.contains("no such file") == is_missing
+    }
+  })
+}
+
 // The simulated machine runs commands as root.
 const steward = 1234
 
