@@ -68,6 +68,9 @@ For a kept gate, these cover its whole life.
   task is canceled, and has changed nothing. `open` and `ledger` wait only for other reads.
 - The lines are kept by the port `Slots`, which `main` and tests get by default. A caller that's an
   export has to provide it, and so does a test, inside any `sim.with_crashes`.
+- If a save fails because the gate was moved and left a link, or because its hidden file was removed, the
+  reason is that the file has changed (`:changed`). For a run that was still waiting for its turn when the
+  link appeared, it's that access is denied. Whatever failed, a gate that has gone by then is missing.
 - A run on another user's gate is refused when it gets its turn, before any query is asked. It has a
   hidden file for that instant, and if it's killed just then, that file may have to be removed by hand.
 - After a failed save, the gate is as it was before or as it would have been after. So an answer that

@@ -66,6 +66,11 @@ Its limits:
 - **Guard the file like the data.** It holds the noisy threshold, so only its owner can read it (mode
   0600). Its checksum catches damage, but not someone who rewrites it on purpose. A killed run may
   leave a hidden, equally private file beside it, which the next save removes.
+- **A gate that others can read stays so until its next save.** Nothing warns of it, and looking at the
+  ledger doesn't mend it, so check the mode after a restore.
+- **Don't remove the hidden file while a run is going.** That run exits with 4, prints no report and
+  changes nothing. But the file is also its turn, so if it goes in the last instant of a save, another
+  run can save at the same time, and an answer can go unpaid.
 - **Only a gate's owner can save it.** For anyone else, even root, a run that has a query or a new
   threshold exits with 4, says why, and changes nothing. Root can still look at the ledger. To hand a
   gate over, `chown` it when nothing is using it, since a save can't notice that in its last instant.
@@ -234,6 +239,7 @@ over only then.
 - That no answer goes unpaid, no spending comes back and no reported change of threshold is lost, through
   kills, power cuts, failing disks and runs that overlap.
 - That a gate which is moved during a run stays one gate, and that a save never changes whose it is.
+- That a gate is called missing only when it is.
 - That all of a crowd of tasks get their turn, with only a few files open.
 - That a gate's file is private, and that its size doesn't depend on the answers, so that a full disk
   gives none away.
