@@ -76,10 +76,11 @@ Its limits:
   gate over, `chown` it when nothing is using it, since a save can't notice that in its last instant.
 - **A copy or a restored backup can spend again.** So can a hard link, which becomes a copy at the next
   save. A symbolic link is the same gate.
-- **Move a gate when nothing is using it.** If its file is moved during a run, the run prints no report
-  and changes nothing. It exits with 4 if you left a symbolic link, and with 2 if you didn't. But a move
-  in the last instant of a save, just before the new file is renamed into place, can't be noticed, and
-  leaves two gates. A move to another disk is a copy, and misses what's saved while it's under way.
+- **Move a gate when nothing is using it.** If its file is moved while a run is answering or waiting for
+  its turn, the run prints no report and changes nothing. It exits with 4 if you left a symbolic link, and
+  with 2 if you didn't. But a move in the last instant of a save, just before the new file is renamed into
+  place, can't be noticed, and leaves two gates. A move to another disk is a copy, and misses what's saved
+  while it's under way.
 - **A log that's run twice is charged twice.** After exit 3, or a kill, look at the ledger before you
   run it again.
 - Only runs on one machine take turns, so don't share the file over a network.
@@ -185,7 +186,8 @@ made.
 - Each query and each change of threshold goes to the gate that has just been read from the file, or
   just been made. The library returns an answer or confirms a change, and the command prints one, only
   after it has been saved. That a save lasts, and that runs take turns, is only tested.
-- `KeptGate.ask` can't panic except in the sampler, and `set_threshold` can't panic at all.
+- `KeptGate.ask` can't panic except in the sampler, and `set_threshold` can't panic at all. That takes
+  for granted that the library which keeps waiting tasks in line doesn't panic.
 
 The rest of `KeptGate` is only tested: that it uses the file that you named, that `create` uses your
 policy, that `ledger` returns that gate's ledger, and that `ask` fails with `Closed` only at the cutoff.
