@@ -103,6 +103,15 @@ test "whoever calls, a gate stays its owner's, and just its owner can save it" {
   expect io.list_names(".") == ["g", "link"]
 }
 
+test "another user's call is refused before it writes anything" {
+  kept = KeptGate.create("g", policy)
+  file_details.chown("g", 1234, none)
+  writes_before = Disk.write_at.calls.size
+
+  expect save_by(kept, each(Saving.all)) fails io.Error { reason: :denied, .. }
+  expect writes_before > 0 and Disk.write_at.calls.size == writes_before
+}
+
 test "how much room the disk has decides whether there's an answer, and the count doesn't" {
   analyst = each("ann", "someone new")
   var was_saved = Set<Bool>()
