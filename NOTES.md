@@ -1,8 +1,5 @@
 # Notes
 
-## Open questions
-None.
-
 ## Rules that must always hold
 For a kept gate, these cover its whole life.
 
@@ -10,23 +7,23 @@ For a kept gate, these cover its whole life.
 2. The total spent never goes over the budget.
 3. An answer below the threshold costs nothing. A positive answer costs one fixed share, and only the
    analyst who asked pays it.
-4. The noisy threshold is redrawn after each positive answer, and at no other time. So a change of
-   threshold keeps the noise that was drawn, and the noisy threshold moves by just as much.
+4. The noisy threshold is the threshold that was set last, plus noise that's redrawn after each positive
+   answer and at no other time. Each query is answered against it. So a change of threshold moves it by
+   just as much, and leaves the noise, the budget, the cutoff, the positive answers and the ledger as
+   they were.
 5. No answer is given once the cutoff is reached, and every query is answered until then.
-6. The noisy threshold never appears in output or logs.
+6. The noisy threshold never appears in output or logs, and the library never gives it to a caller.
 7. There's enough noise that the answers give away no more privacy than the budget allows.
-8. However runs are repeated, overlapped or killed, every positive answer that anyone has seen is paid
-   for in the one kept gate, even if it was moved during the run, and nothing gives spending back.
+8. A kept gate is one gate with one budget, even if it's opened twice or moved during a run, and however
+   runs are repeated, overlapped or killed. Every positive answer that anyone has seen is paid for in it,
+   nothing gives spending back, and the library never gives a caller a second copy of its budget.
 9. Stopping and continuing a gate changes nothing about it.
 10. A gate's file holds no true count, only its owner can read it, and no message repeats what's in it.
-    The library never gives a caller the noisy threshold, or a second copy of a kept budget.
 11. A failure to save doesn't give an answer away.
-12. A kept gate may be opened twice, and it's one gate with one budget.
-13. Each query is answered against the threshold that was set last.
-14. Changing the threshold leaves the budget, the cutoff, the positive answers and the ledger as they
-    were.
-15. A stray quote never gets a true count printed or kept, whatever the log's line endings.
-16. A save never takes a gate from its owner.
+12. A stray quote never gets a true count printed or kept, whatever the log's line endings. So a log's
+    name can't have both a comma and a line break, which is what stray quotes in two rows make. A line
+    break is LF, CR, VT, FF, U+0085, U+2028 or U+2029.
+13. A save never takes a gate from its owner.
 
 ## Other rules
 - There's no seed, since whoever knew it could work out the noisy threshold. So a replay can't be
@@ -48,10 +45,7 @@ For a kept gate, these cover its whole life.
   whose queries were all refused isn't listed.
 - Analysts' names are compared exactly, so Ann and ann are two people, and so are names that only look
   alike. A log's names are trimmed and can't be blank or wholly invisible, and a control character in
-  a name is printed as U+FFFD.
-- A log's name can't have both a comma and a line break. That's what stray quotes in two rows make,
-  and it would have a true count in it. A line break is LF, CR, VT, FF, U+0085, U+2028 or U+2029. A gate
-  that already holds such a name still opens, and still shows it.
+  a name is printed as U+FFFD. The library takes any name, even an empty one.
 - A count in a log is any whole number that fits in 64 bits, even a negative one. The header's names
   can be in any case, and only `analyst` and `count` can't be repeated.
 - One bad row refuses the whole log, before any query is answered. The message gives the line, and
