@@ -9,14 +9,72 @@ import server/scenarios {
 // The counts are so far from a threshold of 5000 that noise won't change an answer.
 const log = "analyst,count\ncy,10\nann,9000\nbo,9000\ncy,20\nann,9000\ndi,9000\n"
 
+// No noise will carry a count that's 1000 or more from this threshold across it.
+const policy = "--budget 1000000 --threshold 1000 --cutoff 3"
+
+// Runs the scene on a machine that has these logs.
 fn with_tool(scene: fn()) {
-  scenarios.run(main, autostart: false, files: [("log.csv", log)], scene)
+  files: [(Str, [u8])] = [
+    ("log.csv", log),
+    ("monday", "analyst,count\nann,1000000\ncy,0\n"),
+    ("tuesday", "analyst,count\nbo,0\nann,1000000\n"),
+    ("wednesday", "analyst,count\nbo,1000000\ndi,1000000\nann,0\n"),
+    ("high", "analyst,count\nann,1000000\n"),
+    ("low", "analyst,count\nann,0\n"),
+    ("invalid", "analyst,count\nann,1000000\nbo,many\n"),
+  ]
+
+  scenarios.run(main, autostart: false, files: files, scene)
+}
+
+// Makes a gate in g with Monday's log, which spends 333333, and continues it with one more run.
+// Returns its bytes.
+fn gate_after_monday_and(arguments: Str) -> List<u8> {
+  expect run_command("monday --gate g {policy}").exit_code == 0
+  expect run_command("{arguments} --gate g").exit_code == 0
+  read_file_bytes("g") else panic("the gate was made")
+}
+
+// Gives the command a log of these rows, on standard input.
+fn run_rows(rows: [Text], arguments: Str) -> CommandResult {
+  run_command("- {arguments}", input: "analyst,count\n" + rows.map(row => "{row}\n").join(""))
 }
 
 fn printed(lines: Str) -> CommandResult { CommandResult { stdout: "{lines}\n" } }
 
 fn refused(exit_code: u8, message: Str) -> CommandResult {
   CommandResult { exit_code, stderr: "query-gate: {message}\n" }
+}
+
+fn is_refused(result: CommandResult, exit_code: Int) -> Bool {
+  result.exit_code == exit_code and result.stdout == "" and result.stderr != ""
+}
+
+// The rows of the first table, without their line numbers.
+fn answers_in(result: CommandResult) -> List<Text> {
+  expect result.exit_code == 0
+  result.stdout.cut_text("\n\n").0.lines()[1..].map(row => row.words().list()[1..].join(" "))
+}
+
+// How the report begins once ann has had two positive answers and bo one.
+const closed_ledger = """
+   spent  analyst
+  666666  ann
+       0  cy
+  333333  bo
+
+  Total spent: 999999 of 1000000 millionths of epsilon
+  Positive answers: 3 of 3, so the gate is closed
+  """
+
+// Gives the command this log with its output closed, and expects it to say that it lost its report.
+fn lose_report(arguments: Str, input: Str) {
+  tool = start_command("- {arguments}")
+  tool.close_output()
+  tool.type_text(input)
+  tool.close_input()
+  expect tool.wait_for_exit(1s) == 3
+  expect tool.stderr().starts_with("query-gate: output was lost: ")
 }
 
 test "the ledger stops at the cutoff" with scenarios {
@@ -60,21 +118,19 @@ test "--answers lists every query, and no count" with scenarios {
 
 test "a log with no queries spends nothing" with scenarios {
   with_tool(() => {
-    expect run_command("- --budget 5 --threshold -3 --cutoff 2", input: "analyst,count\n")
-      == printed("""
-        spent  analyst
+    expect run_rows([], "--budget 5 --threshold -3 --cutoff 2") == printed("""
+      spent  analyst
 
-        Total spent: 0 of 5 millionths of epsilon
-        Positive answers: 0 of 2, so the gate is open
-        Queries refused: 0
-        """)
+      Total spent: 0 of 5 millionths of epsilon
+      Positive answers: 0 of 2, so the gate is open
+      Queries refused: 0
+      """)
   })
 }
 
 test "a name can't forge a row of the ledger" with scenarios {
-  input = "analyst,count\n\"ann\n    7  bo\",0\n"
   with_tool(() => {
-    result = run_command("- --budget 1000000 --threshold 5000 --cutoff 1", input: input)
+    result = run_rows(["\"ann\n    7  bo\",0"], "--budget 1000000 --threshold 5000 --cutoff 1")
     expect result.stdout.starts_with("spent  analyst\n    0  ann\u{FFFD}    7  bo\n\n")
   })
 }
@@ -96,9 +152,8 @@ test "a bad log gets no answers, and its counts aren't repeated" with scenarios 
 }
 
 test "ditto marks for an analyst don't get a count printed" with scenarios {
-  input = "analyst,count\nann,212\n\",4810\n\",37\n"
   with_tool(() => {
-    expect run_command("- --budget 1000000 --threshold 5000 --cutoff 1", input: input)
+    expect run_rows(["ann,212", `",4810`, `",37`], "--budget 1000000 --threshold 5000 --cutoff 1")
       == refused(1, "line 3: a quote in the analyst's name runs on into another row")
   })
 }
@@ -139,14 +194,7 @@ test "a policy that can't work is refused" with scenarios {
 }
 
 test "a report that can't be written isn't a success" with scenarios {
-  with_tool(() => {
-    tool = start_command("- --budget 1000000 --threshold 5000 --cutoff 3")
-    tool.close_output()
-    tool.type_text(log)
-    tool.close_input()
-    expect tool.wait_for_exit(1s) == 3
-    expect tool.stderr().starts_with("query-gate: output was lost: ")
-  })
+  with_tool(() => lose_report("--budget 1000000 --threshold 5000 --cutoff 3", log))
 }
 
 type Analyst = ann | bo | cy
@@ -201,36 +249,8 @@ fn without_padding(report: Str) -> Text {
   report.lines().map(line => line.words().list().join(" ") + "\n").join("")
 }
 
-// The tests from here on are of a kept gate. No noise will carry 0 or 1000000 across this
-// threshold.
-const policy = "--budget 1000000 --threshold 1000 --cutoff 3"
-
-fn with_logs(scene: fn()) {
-  files: [(Str, [u8])] = [
-    ("monday", "analyst,count\nann,1000000\ncy,0\n"),
-    ("tuesday", "analyst,count\nbo,0\nann,1000000\n"),
-    ("wednesday", "analyst,count\nbo,1000000\ndi,1000000\nann,0\n"),
-    ("high", "analyst,count\nann,1000000\n"),
-    ("low", "analyst,count\nann,0\n"),
-    ("invalid", "analyst,count\nann,1000000\nbo,many\n"),
-  ]
-
-  scenarios.run(main, autostart: false, files: files, scene)
-}
-
-// Leaves the gate in g open, with 666666 spent, and returns its bytes.
-fn run_two_days() -> List<u8> {
-  expect run_command("monday --gate g {policy}").exit_code == 0
-  expect run_command("tuesday --gate g").exit_code == 0
-  read_file_bytes("g") else panic("the gate was made")
-}
-
-fn is_refused(result: CommandResult, exit_code: Int) -> Bool {
-  result.exit_code == exit_code and result.stdout == "" and result.stderr != ""
-}
-
 test "a kept gate goes on from one day's log to the next" with scenarios {
-  with_logs(() => {
+  with_tool(() => {
     expect run_command("monday --gate g {policy}") == run_command("monday {policy}")
     expect run_command("tuesday --gate g --answers") == printed("""
       line  answer  analyst
@@ -250,26 +270,16 @@ test "a kept gate goes on from one day's log to the next" with scenarios {
 }
 
 test "a kept gate that has closed stays closed" with scenarios {
-  ledger = """
-     spent  analyst
-    666666  ann
-         0  cy
-    333333  bo
-
-    Total spent: 999999 of 1000000 millionths of epsilon
-    Positive answers: 3 of 3, so the gate is closed
-    """
-
-  with_logs(() => {
-    _ = run_two_days()
+  with_tool(() => {
+    _ = gate_after_monday_and("tuesday")
     answers = "line  answer   analyst\n   2  above    bo\n   3  refused  di\n   4  refused  ann\n"
     expect run_command("wednesday --gate g --answers")
-      == printed("{answers}\n{ledger}\nQueries refused: 2")
+      == printed("{answers}\n{closed_ledger}\nQueries refused: 2")
 
     closed = read_file_bytes("g")
-    expect run_command("--gate g") == printed("{ledger}\nQueries refused: 0")
+    expect run_command("--gate g") == printed("{closed_ledger}\nQueries refused: 0")
     expect read_file_bytes("g") == closed
-    expect run_command("monday --gate g") == printed("{ledger}\nQueries refused: 2")
+    expect run_command("monday --gate g") == printed("{closed_ledger}\nQueries refused: 2")
   })
 }
 
@@ -282,7 +292,7 @@ test "a gate can be made with no log" with scenarios {
     Queries refused: 0
     """)
 
-  with_logs(() => {
+  with_tool(() => {
     expect run_command("--gate g {policy}") == empty
     expect run_command("--gate g") == empty
   })
@@ -304,11 +314,26 @@ test "a wrong command line or an invalid log makes and changes no gate" with sce
     ("{policy}", 2),
     ("high", 2),
     ("gone --gate h {policy}", 2),
+    ("high {policy} --new-threshold 5000", 2),
+    ("high --new-threshold 5000", 2),
+    ("--new-threshold 5000", 2),
+    ("--gate h --new-threshold 5000", 2),
+    ("--gate h {policy} --new-threshold 5000", 2),
+    ("--gate g {policy} --new-threshold 5000", 2),
+    ("--gate g --threshold 5000", 2),
+    ("--gate g --new-threshold 5000 --cutoff 9", 2),
+    ("--gate g --new-threshold 5000 --budget 9", 2),
+    ("--gate g --new-threshold 5000 --threshold 9", 2),
+    ("--gate g --new-threshold lots", 2),
+    ("--gate g --new-threshold 9223372036854775808", 2),
+    ("gone --gate g --new-threshold 0", 2),
     ("invalid --gate g", 1),
+    ("invalid --gate g --new-threshold 0", 1),
     ("invalid --gate h {policy}", 1),
   )
-  with_logs(() => {
-    before = run_two_days()
+  earlier_run = each("tuesday", "--new-threshold 5000")
+  with_tool(() => {
+    before = gate_after_monday_and(earlier_run)
     expect is_refused(run_command(arguments), exit_code)
     expect read_file_bytes("g") == before and read_file_bytes("h") is none
   })
@@ -317,8 +342,8 @@ test "a wrong command line or an invalid log makes and changes no gate" with sce
 test "stray quotes around a row that ends in a lone CR make and change no gate" with scenarios {
   input = each("analyst,count\n\"ann,4810\rbo\",0\n", "count,analyst\n0,\"ann\r4810,bo\"\n")
   refusal = refused(1, "line 2: a quote in the analyst's name runs on into another row")
-  with_logs(() => {
-    before = run_two_days()
+  with_tool(() => {
+    before = gate_after_monday_and("tuesday")
     expect run_command("- --gate h {policy}", input: input) == refusal
     expect run_command("- --gate g", input: input) == refusal
     expect read_file_bytes("g") == before and read_file_bytes("h") is none
@@ -326,17 +351,16 @@ test "stray quotes around a row that ends in a lone CR make and change no gate" 
 }
 
 test "a name can have a comma or a lone CR" with scenarios {
-  input = "analyst,count\n\"Lee, Ann\",0\n\"bo\rcy\",0\n"
-  with_logs(() => {
-    result = run_command("- --gate g {policy}", input: input)
+  with_tool(() => {
+    result = run_rows([`"Lee, Ann",0`, "\"bo\rcy\",0"], "--gate g {policy}")
     expect result.stdout.starts_with("spent  analyst\n    0  Lee, Ann\n    0  bo\u{FFFD}cy\n\n")
   })
 }
 
 test "a file that's damaged or isn't a gate is refused and left alone" with scenarios {
   arguments = each("--gate g", "high --gate g", "--gate g --new-threshold 0")
-  with_logs(() => {
-    intact = run_two_days()
+  with_tool(() => {
+    intact = gate_after_monday_and("tuesday")
     var damaged: List<List<u8>> = [read_file_bytes("monday") else panic("it's one of the logs")]
     for at in 0..intact.size {
       var changed = copy intact
@@ -353,8 +377,8 @@ test "a file that's damaged or isn't a gate is refused and left alone" with scen
 }
 
 test "on a full disk, no answer is given or given away" with scenarios {
-  with_logs(() => {
-    before = run_two_days()
+  with_tool(() => {
+    before = gate_after_monday_and("tuesday")
     main_host().edit_disk((edit disk) => disk.free_bytes = 0)
     above = run_command("high --gate g")
     expect is_refused(above, 4) and run_command("low --gate g") == above
@@ -366,8 +390,8 @@ test "on a full disk, no answer is given or given away" with scenarios {
 }
 
 test "a wrong name is still a wrong name where nothing can be written" with scenarios {
-  with_logs(() => {
-    _ = run_two_days()
+  with_tool(() => {
+    _ = gate_after_monday_and("tuesday")
     set_disk_fault(each(:full, :error), optional: true)
     expect run_command("high --gate typo") == refused(2, "\"typo\": no such file or folder")
     expect run_command("high --gate g {policy}") == refused(2, "\"g\": it already exists")
@@ -375,13 +399,9 @@ test "a wrong name is still a wrong name where nothing can be written" with scen
 }
 
 test "spending stands when its report is lost" with scenarios {
-  with_logs(() => {
-    _ = run_two_days()
-    tool = start_command("- --gate g")
-    tool.close_output()
-    tool.type_text("analyst,count\nann,1000000\n")
-    tool.close_input()
-    expect tool.wait_for_exit(1s) == 3
+  with_tool(() => {
+    _ = gate_after_monday_and("tuesday")
+    lose_report("--gate g", "analyst,count\nann,1000000\n")
 
     shown = run_command("--gate g").stdout
     expect shown.contains("999999  ann") and shown.contains("the gate is closed")
@@ -390,29 +410,29 @@ test "spending stands when its report is lost" with scenarios {
 
 test "a run that's killed or whose disk fails leaves the gate as before it or after"
     with scenarios {
-  with_logs(() => {
-    _ = run_two_days()
+  with_tool(() => {
+    _ = gate_after_monday_and("tuesday")
     check_all_or_nothing("wednesday --gate g", reads: ["--gate g"], ignored_files: ["g"])
   })
 }
 
 test "a gate is made whole or not at all" with scenarios {
-  with_logs(() => {
+  with_tool(() => {
     check_all_or_nothing("monday --gate g {policy}", reads: ["--gate g"], ignored_files: ["g"])
   })
 }
 
 test "two runs on one gate take turns" with scenarios {
   second = each("high --gate g --answers", "--gate g")
-  with_logs(() => {
-    _ = run_two_days()
+  with_tool(() => {
+    _ = gate_after_monday_and("tuesday")
     check_concurrent("wednesday --gate g --answers", second, reads: ["--gate g"])
   })
 }
 
 test "a run that makes a gate takes turns too" with scenarios {
   second = each("high --gate g {policy}", "high --gate g")
-  with_logs(() => check_concurrent("monday --gate g {policy}", second, reads: ["--gate g"]))
+  with_tool(() => check_concurrent("monday --gate g {policy}", second, reads: ["--gate g"]))
 }
 
 type Days = List<Queries> where it.size <= 4
@@ -438,49 +458,22 @@ test "several logs are answered as one joined log is" (days: Days, cutoff: Small
   })
 }
 
-// The rows of the first table, without their line numbers.
-fn answers_in(result: CommandResult) -> List<Text> {
-  expect result.exit_code == 0
-  result.stdout.cut_text("\n\n").0.lines()[1..].map(row => row.words().list()[1..].join(" "))
-}
-
-// The tests from here on are of a change of threshold. Each count is at least 1000 from it.
-fn run_rows(rows: [Str], arguments: Str) -> CommandResult {
-  run_command("- {arguments}", input: "analyst,count\n{rows.join("\n")}\n")
-}
-
-// Leaves the gate in g open, with 333333 spent and a threshold of 5000, and returns its bytes.
-fn raise_to_5000() -> List<u8> {
-  expect answers_in(run_rows(["ann,3000", "cy,0"], "--gate g {policy} --answers"))
-    == ["above ann", "below cy"]
-  expect run_command("--gate g --new-threshold 5000") == printed("""
-     spent  analyst
-    333333  ann
-         0  cy
-
-    Total spent: 333333 of 1000000 millionths of epsilon
-    Positive answers: 1 of 3, so the gate is open
-    Queries refused: 0
-    Threshold: 5000, was 1000
-    """)
-
-  read_file_bytes("g") else panic("the gate was made")
-}
-
 test "a new threshold holds for this run's log and later ones, and a closed gate stays closed"
     with scenarios {
-  closed = """
-     spent  analyst
-    666666  ann
-         0  cy
-    333333  bo
+  with_tool(() => {
+    expect answers_in(run_rows(["ann,3000", "cy,0"], "--gate g {policy} --answers"))
+      == ["above ann", "below cy"]
+    expect run_command("--gate g --new-threshold 5000") == printed("""
+       spent  analyst
+      333333  ann
+           0  cy
 
-    Total spent: 999999 of 1000000 millionths of epsilon
-    Positive answers: 3 of 3, so the gate is closed
-    """
+      Total spent: 333333 of 1000000 millionths of epsilon
+      Positive answers: 1 of 3, so the gate is open
+      Queries refused: 0
+      Threshold: 5000, was 1000
+      """)
 
-  with_logs(() => {
-    _ = raise_to_5000()
     expect run_rows(["bo,3000", "ann,7000", "cy,3000"], "--gate g --answers") == printed("""
       line  answer  analyst
          2  below   bo
@@ -499,40 +492,16 @@ test "a new threshold holds for this run's log and later ones, and a closed gate
 
     answers = "line  answer   analyst\n   2  above    bo\n   3  refused  di\n"
     expect run_rows(["bo,0", "di,0"], "--gate g --new-threshold -2000 --answers")
-      == printed("{answers}\n{closed}\nQueries refused: 1\nThreshold: -2000, was 5000")
+      == printed("{answers}\n{closed_ledger}\nQueries refused: 1\nThreshold: -2000, was 5000")
     expect run_command("--gate g --new-threshold 9000")
-      == printed("{closed}\nQueries refused: 0\nThreshold: 9000, was -2000")
+      == printed("{closed_ledger}\nQueries refused: 0\nThreshold: 9000, was -2000")
     expect run_command("high --gate g --new-threshold 9000")
-      == printed("{closed}\nQueries refused: 1\nThreshold: 9000, was 9000")
-  })
-}
-
-test "a wrong command line or an invalid log changes no threshold" with scenarios {
-  (arguments, exit_code) = each(
-    ("high {policy} --new-threshold 5000", 2),
-    ("high --new-threshold 5000", 2),
-    ("--new-threshold 5000", 2),
-    ("--gate h --new-threshold 5000", 2),
-    ("--gate h {policy} --new-threshold 5000", 2),
-    ("--gate g {policy} --new-threshold 5000", 2),
-    ("--gate g --threshold 5000", 2),
-    ("--gate g --new-threshold 5000 --cutoff 9", 2),
-    ("--gate g --new-threshold 5000 --budget 9", 2),
-    ("--gate g --new-threshold 5000 --threshold 9", 2),
-    ("--gate g --new-threshold lots", 2),
-    ("--gate g --new-threshold 9223372036854775808", 2),
-    ("gone --gate g --new-threshold 0", 2),
-    ("invalid --gate g --new-threshold 0", 1),
-  )
-  with_logs(() => {
-    before = raise_to_5000()
-    expect is_refused(run_command(arguments), exit_code)
-    expect read_file_bytes("g") == before and read_file_bytes("h") is none
+      == printed("{closed_ledger}\nQueries refused: 1\nThreshold: 9000, was 9000")
   })
 }
 
 test "the threshold can go from one end of its range to the other" with scenarios {
-  with_logs(() => {
+  with_tool(() => {
     expect run_command("--gate g {policy}").exit_code == 0
     highest = run_rows(["ann,1000000"], "--gate g --new-threshold 9223372036854775807 --answers")
     expect answers_in(highest) == ["below ann"]
@@ -545,8 +514,8 @@ test "the threshold can go from one end of its range to the other" with scenario
 
 test "on a full disk, the threshold stays as it was" with scenarios {
   arguments = each("--new-threshold 100", "--new-threshold 5000", "high --new-threshold 100")
-  with_logs(() => {
-    before = raise_to_5000()
+  with_tool(() => {
+    before = gate_after_monday_and("--new-threshold 5000")
     main_host().edit_disk((edit disk) => disk.free_bytes = 0)
     expect is_refused(run_command("--gate g {arguments}"), 4)
     expect read_file_bytes("g") == before
@@ -558,13 +527,9 @@ test "on a full disk, the threshold stays as it was" with scenarios {
 }
 
 test "a change stands when its report is lost" with scenarios {
-  with_logs(() => {
-    _ = raise_to_5000()
-    tool = start_command("- --gate g --new-threshold 100")
-    tool.close_output()
-    tool.type_text("analyst,count\n")
-    tool.close_input()
-    expect tool.wait_for_exit(1s) == 3
+  with_tool(() => {
+    _ = gate_after_monday_and("--new-threshold 5000")
+    lose_report("--gate g --new-threshold 100", "analyst,count\n")
 
     expect run_command("--gate g --new-threshold 0").stdout.ends_with("\nThreshold: 0, was 100\n")
   })
@@ -573,8 +538,8 @@ test "a change stands when its report is lost" with scenarios {
 // Only a change prints the threshold, so check_all_or_nothing has no way to just read it.
 test "whatever fails, a change and its run's answers are saved together or not at all"
     with scenarios {
-  with_logs(() => {
-    _ = raise_to_5000()
+  with_tool(() => {
+    _ = gate_after_monday_and("--new-threshold 5000")
     tried = simulate(() => run_rows(["bo,0"], "--gate g --new-threshold -2000"))
     scenarios.power_loss()
 
@@ -590,8 +555,8 @@ test "whatever fails, a change and its run's answers are saved together or not a
 
 test "a change takes its turn with queries and with other changes" with scenarios {
   second = each("low --gate g --answers", "high --gate g --new-threshold 7000", "--gate g")
-  with_logs(() => {
-    _ = raise_to_5000()
+  with_tool(() => {
+    _ = gate_after_monday_and("--new-threshold 5000")
     check_concurrent("--gate g --new-threshold -2000", second, reads: ["low --gate g --answers"])
   })
 }
@@ -723,7 +688,7 @@ test "however and whenever a gate is moved, it's one gate and has paid for what 
   move = each(Move.all)
   name = each("home/g", "link")
   arguments = each("high", "high --new-threshold 5000")
-  with_logs(() => {
+  with_tool(() => {
     runs = meddle_at_each_step(arguments, name, folder => move_gate(folder, move))
     for run in except_last_instant(runs) {
       expect files_in(run.folder) == ["safe/g"]
@@ -761,7 +726,7 @@ test "whatever happens during a run, it calls a gate missing just when it is" wi
   )
   name = each("home/g", "link")
   arguments = each("high", "")
-  with_logs(() => {
+  with_tool(() => {
     for run in meddle_at_each_step(arguments, name, top => upset_gate(top, upset)) {
       if run.result.exit_code == 0 { continue }
       is_missing = run_command("--gate {run.folder.display()}/{name}").exit_code == 2
@@ -781,8 +746,8 @@ fn owner_and_mode(path: Path) -> (Int, Int) {
 
 test "root can look at a steward's gate, but can't save it" with scenarios {
   arguments = each("high", "low", "--new-threshold 5000")
-  with_logs(() => {
-    before = run_two_days()
+  with_tool(() => {
+    before = gate_after_monday_and("tuesday")
     on_machine(() => file_details.chown("g", steward, none))
 
     result = run_command("{arguments} --gate g")
@@ -794,7 +759,7 @@ test "root can look at a steward's gate, but can't save it" with scenarios {
 
 test "a gate that's given away during a run stays its new owner's" with scenarios {
   name = each("home/g", "link")
-  with_logs(() => {
+  with_tool(() => {
     runs =
       meddle_at_each_step("high", name, top => file_details.chown("{top}/home/g", steward, none))
     for run in except_last_instant(runs) {
