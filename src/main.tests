@@ -13,7 +13,7 @@ const log = "analyst,count\ncy,10\nann,9000\nbo,9000\ncy,20\nann,9000\ndi,9000\n
 const policy = "--budget 1000000 --threshold 1000 --cutoff 3"
 
 // Runs the scene on a machine that has these logs.
-fn with_tool(scene: fn()) {
+pub fn with_tool(scene: fn()) {
   files: [(Str, [u8])] = [
     ("log.csv", log),
     ("monday", "analyst,count\nann,1000000\ncy,0\n"),
@@ -36,7 +36,7 @@ fn gate_after_monday_and(arguments: Str) -> List<u8> {
 }
 
 // Gives the command a log of these rows, on standard input.
-fn run_rows(rows: [Text], arguments: Str) -> CommandResult {
+pub fn run_rows(rows: [Text], arguments: Str) -> CommandResult {
   run_command("- {arguments}", input: "analyst,count\n" + rows.map(row => "{row}\n").join(""))
 }
 
@@ -51,7 +51,7 @@ fn is_refused(result: CommandResult, exit_code: Int) -> Bool {
 }
 
 // The rows of the first table, without their line numbers.
-fn answers_in(result: CommandResult) -> List<Text> {
+pub fn answers_in(result: CommandResult) -> List<Text> {
   expect result.exit_code == 0
   result.stdout.cut_text("\n\n").0.lines()[1..].map(row => row.words().list()[1..].join(" "))
 }
@@ -195,58 +195,6 @@ test "a policy that can't work is refused" with scenarios {
 
 test "a report that can't be written isn't a success" with scenarios {
   with_tool(() => lose_report("--budget 1000000 --threshold 5000 --cutoff 3", log))
-}
-
-type Analyst = ann | bo | cy
-type Distance = Int where -2 <= it <= 2
-type SmallCutoff = Int where 1 <= it <= 4
-type Queries = List<(Analyst, Distance)> where it.size <= 12
-
-// The budget is so large that there's no noise, and each count is within 2 of the threshold.
-test "the whole report matches a simple model" (
-  queries: Queries,
-  threshold: i32,
-  cutoff: SmallCutoff,
-) with scenarios {
-  budget = Int.max_value()
-  share = budget / cutoff
-  var input = "analyst,count\n", listed = "line answer analyst\n"
-  var answered = List<Analyst>(), payers = List<Analyst>()
-  for at, (analyst, distance) in queries {
-    input.add("{analyst},{Int(threshold) + distance}\n")
-    answer = if payers.size == cutoff {
-      "refused"
-    } else if distance > 0 {
-      "above"
-    } else {
-      "below"
-    }
-
-    listed.add("{at + 2} {answer} {analyst}\n")
-    if answer != "refused" { answered.push(analyst) }
-    if answer == "above" { payers.push(analyst) }
-  }
-
-  rows = Set.of(answered).map(analyst => {
-    "{payers.count(payer => payer == analyst) * share} {analyst}\n"
-  })
-
-  state = if payers.size == cutoff { "closed" } else { "open" }
-  expected = "{listed}\nspent analyst\n{rows.join("")}\n"
-    + "Total spent: {payers.size * share} of {budget} millionths of epsilon\n"
-    + "Positive answers: {payers.size} of {cutoff}, so the gate is {state}\n"
-    + "Queries refused: {queries.size - answered.size}\n"
-
-  with_tool(() => {
-    options = "--budget {budget} --threshold {threshold} --cutoff {cutoff} --answers"
-    result = run_command("- {options}", input: input)
-    expect result.exit_code == 0 and result.stderr == ""
-    expect without_padding(result.stdout) == expected
-  })
-}
-
-fn without_padding(report: Str) -> Text {
-  report.lines().map(line => line.words().list().join(" ") + "\n").join("")
 }
 
 test "a kept gate goes on from one day's log to the next" with scenarios {
@@ -435,29 +383,6 @@ test "a run that makes a gate takes turns too" with scenarios {
   with_tool(() => check_concurrent("monday --gate g {policy}", second, reads: ["--gate g"]))
 }
 
-type Days = List<Queries> where it.size <= 4
-
-// There's no noise here either. src/privacy.tests checks that a kept gate's noise is the same.
-test "several logs are answered as one joined log is" (days: Days, cutoff: SmallCutoff)
-    with scenarios {
-  options = "--budget {Int.max_value()} --threshold 0 --cutoff {cutoff}"
-  with_tool(() => {
-    expect run_command("--gate g {options}").exit_code == 0
-    var joined = "analyst,count\n", answers = List<Text>()
-    for queries in days {
-      rows = queries.map(((analyst, count)) => "{analyst},{count}\n").join("")
-      joined.add(rows)
-      answers.append(
-        answers_in(run_command("- --gate g --answers", input: "analyst,count\n{rows}"))
-      )
-    }
-
-    expect answers == answers_in(run_command("- {options} --answers", input: joined))
-    expect run_command("--gate g").stdout.cut_text("Queries refused").0
-      == run_command("- {options}", input: joined).stdout.cut_text("Queries refused").0
-  })
-}
-
 test "a new threshold holds for this run's log and later ones, and a closed gate stays closed"
     with scenarios {
   with_tool(() => {
@@ -558,54 +483,6 @@ test "a change takes its turn with queries and with other changes" with scenario
   with_tool(() => {
     _ = gate_after_monday_and("--new-threshold 5000")
     check_concurrent("--gate g --new-threshold -2000", second, reads: ["low --gate g --answers"])
-  })
-}
-
-type Runs = List<(Distance?, Queries)> where it.size <= 5
-
-// There's no noise here. src/privacy.tests checks that a change keeps a gate's noise.
-test "runs that change the threshold match a simple model" (runs: Runs, cutoff: SmallCutoff)
-    with scenarios {
-  budget = Int.max_value()
-  share = budget / cutoff
-  with_tool(() => {
-    expect run_command("--gate g --budget {budget} --threshold 0 --cutoff {cutoff}").exit_code == 0
-    var threshold = 0, positives = 0, spent = Map<Text, Int>()
-    for (change, queries) in runs {
-      var arguments = "- --gate g --answers", last_line = ""
-      if change is some(wanted) {
-        arguments.add(" --new-threshold {wanted}")
-        last_line = "Threshold: {wanted}, was {threshold}\n"
-        threshold = wanted
-      }
-
-      var input = "analyst,count\n", expected = "line answer analyst\n", refusals = 0
-      for at, (analyst, count) in queries {
-        input.add("{analyst},{count}\n")
-        if positives == cutoff {
-          expected.add("{at + 2} refused {analyst}\n")
-          refusals += 1
-        } else if count > threshold {
-          expected.add("{at + 2} above {analyst}\n")
-          spent.get_or_insert(analyst.name, 0) += share
-          positives += 1
-        } else {
-          expected.add("{at + 2} below {analyst}\n")
-          _ = spent.get_or_insert(analyst.name, 0)
-        }
-      }
-
-      state = if positives == cutoff { "closed" } else { "open" }
-      expected += "\nspent analyst\n"
-        + spent.map((analyst, amount) => "{amount} {analyst}\n").join("")
-        + "\nTotal spent: {positives * share} of {budget} millionths of epsilon\n"
-        + "Positive answers: {positives} of {cutoff}, so the gate is {state}\n"
-        + "Queries refused: {refusals}\n{last_line}"
-
-      result = run_command(arguments, input: input)
-      expect result.exit_code == 0 and result.stderr == ""
-      expect without_padding(result.stdout) == expected
-    }
   })
 }
 
