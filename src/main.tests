@@ -1,6 +1,4 @@
 // These tests run the real main on a simulated machine.
-import file_details
-import sim
 import server/scenarios {
   CommandResult, check_all_or_nothing, check_concurrent, main_host, read_file_bytes, run_command,
   set_disk_fault, start_command, write_file,
@@ -10,7 +8,7 @@ import server/scenarios {
 const log = "analyst,count\ncy,10\nann,9000\nbo,9000\ncy,20\nann,9000\ndi,9000\n"
 
 // No noise will carry a count that's 1000 or more from this threshold across it.
-const policy = "--budget 1000000 --threshold 1000 --cutoff 3"
+pub const policy = "--budget 1000000 --threshold 1000 --cutoff 3"
 
 // Runs the scene on a machine that has these logs.
 pub fn with_tool(scene: fn()) {
@@ -29,7 +27,7 @@ pub fn with_tool(scene: fn()) {
 
 // Makes a gate in g with Monday's log, which spends 333333, and continues it with one more run.
 // Returns its bytes.
-fn gate_after_monday_and(arguments: Str) -> List<u8> {
+pub fn gate_after_monday_and(arguments: Str) -> List<u8> {
   expect run_command("monday --gate g {policy}").exit_code == 0
   expect run_command("{arguments} --gate g").exit_code == 0
   read_file_bytes("g") else panic("the gate was made")
@@ -42,11 +40,11 @@ pub fn run_rows(rows: [Text], arguments: Str) -> CommandResult {
 
 fn printed(lines: Str) -> CommandResult { CommandResult { stdout: "{lines}\n" } }
 
-fn refused(exit_code: u8, message: Str) -> CommandResult {
+pub fn refused(exit_code: u8, message: Str) -> CommandResult {
   CommandResult { exit_code, stderr: "query-gate: {message}\n" }
 }
 
-fn is_refused(result: CommandResult, exit_code: Int) -> Bool {
+pub fn is_refused(result: CommandResult, exit_code: Int) -> Bool {
   result.exit_code == exit_code and result.stdout == "" and result.stderr != ""
 }
 
@@ -483,166 +481,5 @@ test "a change takes its turn with queries and with other changes" with scenario
   with_tool(() => {
     _ = gate_after_monday_and("--new-threshold 5000")
     check_concurrent("--gate g --new-threshold -2000", second, reads: ["low --gate g --answers"])
-  })
-}
-
-// The tests from here on change a gate's files in the middle of a run. Each gate starts as home/g
-// in a folder of its own, where `link` leads to it.
-fn on_machine<R>(action: fn() -> R fails io.Error) -> R {
-  main_host().run_function(() => action() catch e { panic("{e}") })
-}
-
-// `was_saved` is whether the run had replaced the gate by the time that it was paused.
-data Meddled { folder: Path, before: List<u8>, was_saved: Bool, result: CommandResult }
-
-// Runs a command once for each of its file operations, on a new gate that it calls `name`, and
-// calls `meddle` with the gate's folder just before that operation.
-fn meddle_at_each_step(
-  arguments: Str,
-  name: Str,
-  meddle: concurrent fn(Path) fails io.Error,
-) -> List<Meddled> {
-  var runs = List<Meddled>()
-  loop {
-    step = runs.size + 1
-    folder: Path = "./{step}"
-    on_machine(() => io.make_folders("{folder}/home"))
-    on_machine(() => file_details.make_symlink("home/g", "{folder}/link"))
-    expect run_command("--gate {step}/home/g {policy}").exit_code == 0
-    before = on_machine(() => io.read("{folder}/home/g"))
-
-    (result, some(was_saved)) = sim.pause_at_file_operation(
-      step,
-      1m,
-      () => run_command("{arguments} --gate {step}/{name}"),
-      _ => on_machine(() => {
-        held = io.read("{folder}/home/g")
-        meddle(folder)
-        held != before
-      }),
-    ) else return runs
-
-    runs.push(Meddled { folder, before, was_saved, result })
-  }
-}
-
-// Leaves out the run that was paused just before its rename, which is too late to be noticed.
-// README.md gives that limit.
-fn except_last_instant(runs: [Meddled]) -> List<Meddled> {
-  first_saved = runs.find_where(run => run.was_saved) else panic("a run goes on after its rename")
-  runs[..first_saved - 1] + runs[first_saved..]
-}
-
-fn files_in(folder: Path) -> List<Text> {
-  on_machine(() => io.walk(folder, _ => true))
-    .filter_map(entry => if entry.stat.kind is :file { entry.name } else { none })
-}
-
-type Move = file | file_leaving_link | file_and_its_link | folder | folder_leaving_link
-
-// Each of these puts the gate at safe/g.
-fn move_gate(top: Path, move: Move) fails io.Error {
-  if move is :folder | :folder_leaving_link {
-    io.rename("{top}/home", "{top}/safe")
-  } else {
-    io.make_folders("{top}/safe")
-    io.rename("{top}/home/g", "{top}/safe/g")
-  }
-
-  match move {
-    :file | :folder => {}
-    :file_leaving_link => file_details.make_symlink("../safe/g", "{top}/home/g")
-    :folder_leaving_link => file_details.make_symlink("safe", "{top}/home")
-    :file_and_its_link => {
-      io.remove("{top}/link")
-      file_details.make_symlink("safe/g", "{top}/link")
-    }
-  }
-}
-
-test "however and whenever a gate is moved, it's one gate and has paid for what was shown"
-    with scenarios {
-  move = each(Move.all)
-  name = each("home/g", "link")
-  arguments = each("high", "high --new-threshold 5000")
-  with_tool(() => {
-    runs = meddle_at_each_step(arguments, name, folder => move_gate(folder, move))
-    for run in except_last_instant(runs) {
-      expect files_in(run.folder) == ["safe/g"]
-      if run.result.exit_code == 0 {
-        expect run_command("--gate {run.folder.display()}/safe/g").stdout.contains("333333  ann")
-      } else {
-        expect is_refused(run.result, 2) or is_refused(run.result, 4)
-        expect on_machine(() => io.read("{run.folder}/safe/g")) == run.before
-      }
-    }
-  })
-}
-
-type Upset = remove_hidden_file | swap_folder | remove_gate | moved(Move)
-
-fn upset_gate(top: Path, upset: Upset) fails io.Error {
-  match upset {
-    :remove_hidden_file => for name in io.list_names("{top}/home") {
-      if name != "g" { io.remove("{top}/home/{name}") }
-    }
-    :swap_folder => {
-      io.make_folders("{top}/new")
-      io.copy_file("{top}/home/g", "{top}/new/g")
-      io.remove_tree("{top}/home")
-      io.rename("{top}/new", "{top}/home")
-    }
-    :remove_gate => io.remove("{top}/home/g")
-    :moved(move) => move_gate(top, move)
-  }
-}
-
-test "whatever happens during a run, it calls a gate missing just when it is" with scenarios {
-  upset = each(
-    [Upset.remove_hidden_file, :swap_folder, :remove_gate] + Move.all.map(it => Upset.moved(it))
-  )
-  name = each("home/g", "link")
-  arguments = each("high", "")
-  with_tool(() => {
-    for run in meddle_at_each_step(arguments, name, top => upset_gate(top, upset)) {
-      if run.result.exit_code == 0 { continue }
-      is_missing = run_command("--gate {run.folder.display()}/{name}").exit_code == 2
-      expect is_refused(run.result, if is_missing { 2 } else { 4 })
-      expect run.result.stderr.contains("no such file") == is_missing
-    }
-  })
-}
-
-// The simulated machine runs commands as root.
-const steward = 1234
-
-fn owner_and_mode(path: Path) -> (Int, Int) {
-  found = on_machine(() => file_details.metadata(path, follow: false)) else panic("it's there")
-  (found.user, found.mode)
-}
-
-test "root can look at a steward's gate, but can't save it" with scenarios {
-  arguments = each("high", "low", "--new-threshold 5000")
-  with_tool(() => {
-    before = gate_after_monday_and("tuesday")
-    on_machine(() => file_details.chown("g", steward, none))
-
-    result = run_command("{arguments} --gate g")
-    expect owner_and_mode("g") == (steward, 0o600) and read_file_bytes("g") == before
-    expect is_refused(result, 4) and result.stderr.contains("only its owner can save it")
-    expect run_command("--gate g").stdout.contains("666666  ann")
-  })
-}
-
-test "a gate that's given away during a run stays its new owner's" with scenarios {
-  name = each("home/g", "link")
-  with_tool(() => {
-    runs =
-      meddle_at_each_step("high", name, top => file_details.chown("{top}/home/g", steward, none))
-    for run in except_last_instant(runs) {
-      expect files_in(run.folder) == ["home/g"]
-      expect owner_and_mode("{run.folder}/home/g") == (steward, 0o600)
-      expect if run.was_saved { run.result.exit_code == 0 } else { is_refused(run.result, 4) }
-    }
   })
 }
