@@ -6,13 +6,22 @@
 //     main_faults.tests    damaged files, failing disks, kills and lost reports
 //     main_meddling.tests  a gate's links, mode and owner, and moving or removing its files
 //     main_model.tests     generated logs, against a simple model
-import server/scenarios { CommandResult, read_file_bytes, run_command }
+import server/scenarios { CommandResult, main_host, read_file_bytes, run_command }
 
 // The counts are so far from a threshold of 5000 that noise won't change an answer.
 pub const log = "analyst,count\ncy,10\nann,9000\nbo,9000\ncy,20\nann,9000\ndi,9000\n"
 
 // No noise will carry a count that's 1000 or more from this threshold across it.
 pub const policy = "--budget 1000000 --threshold 1000 --cutoff 3"
+
+// The report of a gate that has that policy and has answered nothing.
+pub const empty_report = """
+  spent  analyst
+
+  Total spent: 0 of 1000000 millionths of epsilon
+  Positive answers: 0 of 3, so the gate is open
+  Queries refused: 0
+  """
 
 // Runs the scene on a machine that has these logs.
 pub fn with_tool(scene: fn()) {
@@ -40,6 +49,10 @@ pub fn gate_after_monday_and(arguments: Str) -> List<u8> {
 // Gives the command a log of these rows, on standard input.
 pub fn run_rows(rows: [Text], arguments: Str) -> CommandResult {
   run_command("- {arguments}", input: "analyst,count\n" + rows.map(row => "{row}\n").join(""))
+}
+
+pub fn on_machine<R>(action: fn() -> R fails io.Error) -> R {
+  main_host().run_function(() => action() catch e { panic("{e}") })
 }
 
 pub fn printed(lines: Str) -> CommandResult { CommandResult { stdout: "{lines}\n" } }

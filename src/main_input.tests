@@ -1,7 +1,11 @@
 // Tests which command lines and logs the command refuses, and that a refusal prints no count and
 // changes no gate.
-import server/scenarios { read_file_bytes, run_command }
-import ./main { gate_after_monday_and, is_refused, log, policy, refused, run_rows, with_tool }
+import file_details
+import io
+import server/scenarios { read_file_bytes, run_command, write_file }
+import ./main {
+  gate_after_monday_and, is_refused, log, on_machine, policy, printed, refused, run_rows, with_tool,
+}
 
 test "a policy that can't work is refused" with scenarios {
   (options, complaint) = each(
@@ -56,6 +60,34 @@ test "a wrong command line or an invalid log makes and changes no gate" with sce
     before = gate_after_monday_and(earlier_run)
     expect is_refused(run_command(arguments), exit_code)
     expect read_file_bytes("g") == before and read_file_bytes("h") is none
+  })
+}
+
+test "a name that can't be a gate's is refused, and no file is made" with scenarios {
+  damaged = refused(4, "the gate's file is damaged, or isn't a gate")
+  with_tool(() => {
+    on_machine(() => io.make_folders("d"))
+    on_machine(() => file_details.make_symlink("nothing", "dl"))
+    names = on_machine(() => io.list_names("."))
+
+    expect run_command("--gate d") == damaged
+    expect run_command("--gate d --new-threshold 3") == damaged
+    expect run_command("--gate d {policy}") == refused(2, `"d": it already exists`)
+    expect run_command("--gate dl") == refused(2, `"dl": no such file or folder`)
+    expect run_command("--gate dl {policy}") == refused(2, `"dl": it already exists`)
+    expect is_refused(run_command("--gate no/g {policy}"), 4)
+    expect on_machine(() => io.list_names(".")) == names
+  })
+}
+
+test "the log is checked before the gate's file is looked at" with scenarios {
+  name = each("j", "nope")
+  with_tool(() => {
+    write_file("j", "junk")
+    expect run_rows(["ann,x"], "--gate {name}")
+      == refused(1, "line 2: the count isn't a whole number that fits in 64 bits")
+    expect run_command("gone.csv --gate {name}") == refused(2, `"gone.csv": no such file or folder`)
+    expect read_file_bytes("j") == "junk".bytes
   })
 }
 
@@ -117,5 +149,25 @@ test "a name can have a comma or a lone CR" with scenarios {
   with_tool(() => {
     result = run_rows([`"Lee, Ann",0`, "\"bo\rcy\",0"], "--gate g {policy}")
     expect result.stdout.starts_with("spent  analyst\n    0  Lee, Ann\n    0  bo\u{FFFD}cy\n\n")
+  })
+}
+
+test "a log can have a byte-order mark, spaces, signs, blank lines and no last line ending"
+    with scenarios {
+  input = "\u{FEFF}Analyst,COUNT\r\n ann ,+9999\r\n\r\nAnn,-9999"
+  with_tool(() => {
+    expect run_command("- {policy} --answers", input: input) == printed("""
+      line  answer  analyst
+         2  above   ann
+         4  below   Ann
+
+       spent  analyst
+      333333  ann
+           0  Ann
+
+      Total spent: 333333 of 1000000 millionths of epsilon
+      Positive answers: 1 of 3, so the gate is open
+      Queries refused: 0
+      """)
   })
 }

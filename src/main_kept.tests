@@ -1,7 +1,9 @@
 // Tests the command on a kept gate: making and continuing it, changing its threshold, and runs that
 // take turns at it.
 import server/scenarios { check_concurrent, read_file_bytes, run_command }
-import ./main { answers_in, gate_after_monday_and, policy, printed, run_rows, with_tool }
+import ./main {
+  answers_in, empty_report, gate_after_monday_and, policy, printed, run_rows, with_tool,
+}
 
 // How the report begins once ann has had two positive answers and bo one.
 const closed_ledger = """
@@ -15,17 +17,9 @@ const closed_ledger = """
   """
 
 test "a gate can be made with no log" with scenarios {
-  empty = printed("""
-    spent  analyst
-
-    Total spent: 0 of 1000000 millionths of epsilon
-    Positive answers: 0 of 3, so the gate is open
-    Queries refused: 0
-    """)
-
   with_tool(() => {
-    expect run_command("--gate g {policy}") == empty
-    expect run_command("--gate g") == empty
+    expect run_command("--gate g {policy}") == printed(empty_report)
+    expect run_command("--gate g") == printed(empty_report)
   })
 }
 

@@ -1,13 +1,22 @@
-// Tests the command on a kept gate that's moved, removed or given to another user, even in the
-// middle of a run.
+// Tests the command on a kept gate that's linked, moved, removed or given another mode or owner,
+// even in the middle of a run.
 import file_details
 import io
 import sim
-import server/scenarios { CommandResult, main_host, read_file_bytes, run_command }
-import ./main { gate_after_monday_and, is_refused, policy, refused, with_tool }
+import server/scenarios { CommandResult, read_file_bytes, run_command }
+import ./main {
+  gate_after_monday_and, empty_report, is_refused, on_machine, policy, printed, refused, run_rows,
+  with_tool,
+}
 
-fn on_machine<R>(action: fn() -> R fails io.Error) -> R {
-  main_host().run_function(() => action() catch e { panic("{e}") })
+fn files_in(folder: Path) -> List<Text> {
+  on_machine(() => io.walk(folder, _ => true))
+    .filter_map(entry => if entry.stat.kind is :file { entry.name } else { none })
+}
+
+fn owner_and_mode(path: Path) -> (Int, Int) {
+  found = on_machine(() => file_details.metadata(path, follow: false)) else panic("it's there")
+  (found.user, found.mode)
 }
 
 // `was_saved` is whether the run had replaced the gate by the time that it was paused.
@@ -52,9 +61,17 @@ fn except_last_instant(runs: [Meddled]) -> List<Meddled> {
   runs[..first_saved - 1] + runs[first_saved..]
 }
 
-fn files_in(folder: Path) -> List<Text> {
-  on_machine(() => io.walk(folder, _ => true))
-    .filter_map(entry => if entry.stat.kind is :file { entry.name } else { none })
+test "a symbolic link is the same gate, and a hard link becomes a copy" with scenarios {
+  with_tool(() => {
+    expect run_command("--gate g {policy}").exit_code == 0
+    on_machine(() => file_details.make_hard_link("g", "h"))
+    on_machine(() => file_details.make_symlink("g", "l"))
+
+    expect run_rows(["ann,9999"], "--gate l").exit_code == 0
+    expect on_machine(() => file_details.link_target("l")) == "g".bytes
+    expect run_command("--gate g").stdout.contains("Total spent: 333333 ")
+    expect run_command("--gate h").stdout.contains("Total spent: 0 ")
+  })
 }
 
 type Move = file | file_leaving_link | file_and_its_link | folder | folder_leaving_link
@@ -132,24 +149,38 @@ test "whatever happens during a run, it calls a gate missing just when it is" wi
   })
 }
 
+test "a gate that others can read stays so until its next save" with scenarios {
+  with_tool(() => {
+    expect run_command("--gate g {policy}").exit_code == 0
+    on_machine(() => file_details.chmod("g", 0o644))
+    before = read_file_bytes("g")
+
+    expect run_rows([], "--gate g --answers") == printed("line  answer  analyst\n\n{empty_report}")
+    expect owner_and_mode("g").1 == 0o644
+
+    expect run_rows([], "--gate g --new-threshold 1000")
+      == printed("{empty_report}\nThreshold: 1000, was 1000")
+    expect owner_and_mode("g").1 == 0o600 and read_file_bytes("g") == before
+  })
+}
+
 // The simulated machine runs commands as root.
 const steward = 1234
-
-fn owner_and_mode(path: Path) -> (Int, Int) {
-  found = on_machine(() => file_details.metadata(path, follow: false)) else panic("it's there")
-  (found.user, found.mode)
-}
 
 test "root can look at a steward's gate, but can't save it" with scenarios {
   arguments = each("high", "low", "--new-threshold 5000")
   with_tool(() => {
     before = gate_after_monday_and("tuesday")
     on_machine(() => file_details.chown("g", steward, none))
+    files = files_in(".")
 
-    result = run_command("{arguments} --gate g")
+    reason = `"g (only its owner can save it)": access is denied`
+    expect run_command("{arguments} --gate g")
+      == refused(4, "the gate can't be read or saved: {reason}")
     expect owner_and_mode("g") == (steward, 0o600) and read_file_bytes("g") == before
-    expect is_refused(result, 4) and result.stderr.contains("only its owner can save it")
+    expect files_in(".") == files
     expect run_command("--gate g").stdout.contains("666666  ann")
+    expect run_rows([], "--gate g") == run_command("--gate g")
   })
 }
 

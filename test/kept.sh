@@ -51,6 +51,17 @@ if chown 1234 g 2> /dev/null; then
   "$PROGRAM" --gate g | cmp -s - unchanged || broken 'root can still look'
 fi
 
+# A named pipe that nothing writes to is refused at once.
+mkfifo pipe
+pipe_is_refused() {
+  code=0
+  timeout 20 "$PROGRAM" --gate pipe $1 > report 2> errors || code=$?
+  [ $code = "$2" ] && [ ! -s report ] && grep -q "$3" errors || broken "a pipe gives exit $2: $1"
+}
+pipe_is_refused '' 4 "the gate's file is damaged, or isn't a gate"
+pipe_is_refused '--new-threshold 3' 4 "the gate's file is damaged, or isn't a gate"
+pipe_is_refused "$policy" 2 'it already exists'
+
 # Runs are killed at all sorts of moments. No answer that got out is unpaid, and none is refunded.
 "$PROGRAM" --gate killed --budget 1000000000 --threshold 1000 --cutoff 1000 > /dev/null
 log ann,1000000 > high.csv
