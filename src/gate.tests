@@ -3,8 +3,8 @@ import clock { FakeRandom }
 with Random = FakeRandom.new()
 
 // No noise that will ever be drawn can carry these across a threshold near 0.
-const far_above = 1_000_000_000_000
-const far_below = -far_above
+pub const far_above = 1_000_000_000_000
+pub const far_below = -far_above
 
 test "positive answers cost a share each, until the cutoff closes the gate" {
   var gate = Gate(Policy { budget: 1_000_001, threshold: 100, cutoff: 2 })

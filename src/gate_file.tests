@@ -1,12 +1,8 @@
 import clock { FakeRandom }
 import codec
-import ./gate { Closed, Policy }
+import ./gate { Closed, Policy, far_above, far_below }
 
 with Random = FakeRandom.new()
-
-// No noise that will ever be drawn can carry these across a threshold near 0.
-const far_above = 1_000_000_000_000
-const far_below = -far_above
 
 fn planned_size(kept: Gate, analysts: Set<Str>) -> Size {
   size_after(kept, analysts) else panic("a test's names fit in a file")

@@ -10,6 +10,20 @@ with Random = FakeRandom.new(), Fs, Disk, FileInfo, FileControl = FakeDisk.new()
 const policy = Policy { budget: 1_000_000, threshold: 1000, cutoff: 3 }
 const high = 1_000_000
 
+type Call = low_query | high_query | new_threshold | ledger | open_and_ask
+
+const calls_that_save: List<Call> = [:low_query, :high_query, :new_threshold]
+
+fn call_on(kept: KeptGate, call: Call) {
+  match call {
+    :low_query => _ = kept.ask("ann", 0)
+    :high_query => _ = kept.ask("ann", high)
+    :new_threshold => _ = kept.set_threshold(5000)
+    :ledger => _ = kept.ledger()
+    :open_and_ask => _ = KeptGate.open("g").ask("ann", 0)
+  }
+}
+
 test "a gate that's opened again goes on where it stopped" {
   first = KeptGate.create("g", policy)
   expect first.ask("cy", 0) == :below
@@ -71,16 +85,6 @@ test "a damaged gate is refused and left alone" {
   expect io.read_text("g") == "analyst,count\n"
 }
 
-type Saving = low_query | high_query | new_threshold
-
-fn save_by(kept: KeptGate, saving: Saving) {
-  match saving {
-    :low_query => _ = kept.ask("ann", 0)
-    :high_query => _ = kept.ask("ann", high)
-    :new_threshold => _ = kept.set_threshold(5000)
-  }
-}
-
 test "whoever calls, a gate stays its owner's, and just its owner can save it" {
   owner = each(0, 1234)
   caller = each(0, 1234, 5678)
@@ -93,7 +97,7 @@ test "whoever calls, a gate stays its owner's, and just its owner can save it" {
   Fs.user = caller
   kept = KeptGate.open(if each(true, false) { "g" } else { "link" })
   var was_saved = true
-  save_by(kept, each(Saving.all)) catch io.Error { reason: :denied, .. } { was_saved = false }
+  call_on(kept, each(calls_that_save)) catch io.Error { reason: :denied, .. } { was_saved = false }
 
   found = file_details.metadata("g", follow: false) else panic("the gate is still there")
   expect found.user == owner and was_saved == (caller == owner)
@@ -108,7 +112,7 @@ test "another user's call is refused before it writes anything" {
   file_details.chown("g", 1234, none)
   writes_before = Disk.write_at.calls.size
 
-  expect save_by(kept, each(Saving.all)) fails io.Error { reason: :denied, .. }
+  expect call_on(kept, each(calls_that_save)) fails io.Error { reason: :denied, .. }
   expect writes_before > 0 and Disk.write_at.calls.size == writes_before
 }
 
@@ -157,19 +161,9 @@ test "tasks that change the threshold while others ask lose no change and no spe
   expect kept.ledger().by_analyst.values() == [333_333, 333_333, 333_333]
 }
 
-type Call = ask | set_threshold | ledger | open_and_ask
-
-fn call_on(kept: KeptGate, call: Call) {
-  match call {
-    :ask => _ = kept.ask("ann", 0)
-    :set_threshold => _ = kept.set_threshold(5000)
-    :ledger => _ = kept.ledger()
-    :open_and_ask => _ = KeptGate.open("g").ask("ann", 0)
-  }
-}
-
 test "a crowd of calls holds only a few files open, and never has to try again for a turn" {
-  call = each(Call.all)
+  // A crowd of high queries would close the gate. test/library.sh tries that.
+  call = each(Call.low_query, :new_threshold, :ledger, :open_and_ask)
   kept = KeptGate.create("g", policy)
   call_on(kept, call)
   tries_alone = Disk.draft_in_turn.calls.size
@@ -193,7 +187,7 @@ fn hold_turn() {
 }
 
 test "a gate isn't called missing when it's only its hidden file that has gone" {
-  call = each(Call.ask, :set_threshold)
+  call = each(calls_that_save)
   kept = KeptGate.create("g", policy)
   before = io.read("g")
   Disk.publish.answer_next(:failed(:missing))

@@ -1,5 +1,6 @@
-// Tests rule 7 in two halves. The gate gives each run of answers as often as an exact model of the
-// algorithm says, and in that model one person can't change those odds by more than the budget.
+// Tests rule 7 of NOTES.md in two halves. The gate gives each run of answers as often as an exact
+// model of the algorithm says, and in that model one person can't change those odds by more than
+// the budget.
 import clock { FakeRandom }
 import io
 import system { FakeDisk }
@@ -62,17 +63,15 @@ test "each run of answers comes as often as the model says" {
   }
 }
 
-// A kept gate is saved and read back between any two queries. With a new noisy threshold each time,
-// about 2.5% of these would stay open.
-test "a kept gate stays open as often as the model says"
-    with Fs, Disk, FileInfo, FileControl = FakeDisk.new() {
+// `stays_open` asks a new kept gate six counts that are at its threshold, and returns whether they
+// were all below it. That should happen about 8.9% of the time. With new noise for each query, it
+// would be about 2.5%.
+fn check_odds_of_staying_open<E>(stays_open: fn(KeptGate) -> Bool fails E) {
   trials = 1_000
   var still_open = 0
   for _ in 0..trials {
     kept = KeptGate.create("g", Policy { budget: 1_000_000, threshold: 10, cutoff: 1 })
-    var answers = 0
-    while answers < 6 and kept.ask("ann", 10) is :below { answers += 1 }
-    if answers == 6 { still_open += 1 }
+    if stays_open(kept) { still_open += 1 }
     io.remove("g")
   }
 
@@ -80,24 +79,19 @@ test "a kept gate stays open as often as the model says"
   expect (expected - 0.089).abs() < 0.001 and is_plausible(still_open, trials, expected)
 }
 
-// Each count is at the threshold that was just set, so the model is the same. If a change drew new
-// noise, again about 2.5% would stay open, and the steward could start rounds that nobody pays for.
+// A kept gate is saved and read back between any two queries.
+test "a kept gate stays open as often as the model says"
+    with Fs, Disk, FileInfo, FileControl = FakeDisk.new() {
+  check_odds_of_staying_open(kept => [10; 6].all(count => kept.ask("ann", count) is :below))
+}
+
+// If a change drew new noise, the steward could start rounds that nobody pays for.
 test "a gate whose threshold keeps changing stays open as often as the model says"
     with Fs, Disk, FileInfo, FileControl = FakeDisk.new() {
-  trials = 1_000
-  var still_open = 0
-  for _ in 0..trials {
-    kept = KeptGate.create("g", Policy { budget: 1_000_000, threshold: 10, cutoff: 1 })
-    is_open = [500, 500, -70, 10, 11, 1_000_000].all(threshold => {
-      _ = kept.set_threshold(threshold)
-      kept.ask("ann", threshold) is :below
-    })
-
-    if is_open { still_open += 1 }
-    io.remove("g")
-  }
-
-  expect is_plausible(still_open, trials, round_probability("000000", [10; 6]))
+  check_odds_of_staying_open(kept => [500, 500, -70, 10, 11, 1_000_000].all(threshold => {
+    _ = kept.set_threshold(threshold)
+    kept.ask("ann", threshold) is :below
+  }))
 }
 
 type NearThreshold = Int where -10 <= it <= 30
