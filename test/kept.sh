@@ -1,10 +1,8 @@
 #!/bin/sh
 # Runs the built program, $PROGRAM, on a kept gate with real processes and a real disk.
 set -eu
+. "$(dirname "$0")/helpers.sh"
 
-policy='--budget 1000000 --threshold 1000 --cutoff 3'
-broken() { echo "broken: $1"; exit 1; }
-log() { printf '%s\n' analyst,count "$@"; }
 positives() { "$PROGRAM" --gate "$1" | awk '/^Positive answers/ { print $3 }'; }
 
 # Of twenty runs that make one gate, one succeeds. The gate is private whatever the umask is.

@@ -2,13 +2,13 @@
 # Adds the library to another project as README.md says, and shares a gate between that project's
 # program and the command, $PROGRAM.
 set -eu
+. "$(dirname "$0")/helpers.sh"
 
-project=$(cd "$(dirname "$0")/.." && pwd)
+evidence=report
 work=$(mktemp -d)
 trap 'rm -rf "$work"' EXIT
 mkdir "$work/src"
 cd "$work"
-broken() { echo "broken: $1"; cat report; exit 1; }
 
 # This exits with an error until the package has been given its rights.
 head -n 1 "$project/package.stet" > package.stet
@@ -83,7 +83,7 @@ wait
 
 "$PROGRAM" --gate g > report
 grep -qx '333333  Li, "Zoë"' report || broken 'the command sees what the service spent'
-printf '%s\n' analyst,count ann,1000000 cy,0 | "$PROGRAM" - --gate g > report
+log ann,1000000 cy,0 | "$PROGRAM" - --gate g > report
 ./service > report
 printf '%s\n' '666666 above' refused | cmp -s - report || broken 'the service sees what the command spent'
 
@@ -92,8 +92,7 @@ printf x >> g
 grep -qx damaged report || broken 'the service can tell a damaged gate'
 
 # A service that has a gate open follows the command's threshold, and the command follows its.
-printf '%s\n' analyst,count ann,3000 cy,0 \
-  | "$PROGRAM" - --gate moving --budget 1000000 --threshold 1000 --cutoff 3 > report
+log ann,3000 cy,0 | "$PROGRAM" - --gate moving $policy > report
 "$PROGRAM" --gate moving --new-threshold 5000 > report
 mkfifo pause
 ./service < pause > answers &
@@ -105,14 +104,14 @@ exec 3>&-
 read -r answer <&4
 wait $!
 [ "$answer" = 'above 1000' ] || broken 'the service follows a change without opening the gate again'
-printf '%s\n' analyst,count ann,6000 | "$PROGRAM" - --gate moving --answers > report
+log ann,6000 | "$PROGRAM" - --gate moving --answers > report
 grep -qx '   2  below   ann' report && grep -q '^Total spent: 666666 ' report \
   || broken 'the command follows the change that the service made'
 
 # A crowd of tasks all get their turn, under the usual limit on open files.
 crowd() {
   rm -f crowded
-  "$PROGRAM" --gate crowded --budget 1000000 --threshold 1000 --cutoff 3 > report
+  "$PROGRAM" --gate crowded $policy > report
   (ulimit -n 1024; ./service "$1" > report 2>&1) || broken 'no task in a crowd fails'
   [ "$(cat report)" = "$2" ] || broken 'each task in a crowd gets its answer'
   "$PROGRAM" --gate crowded > report

@@ -1,17 +1,17 @@
 #!/bin/sh
 # Changes a gate's files behind the back of the built program, $PROGRAM, while it answers a long log.
 set -eu
+. "$(dirname "$0")/helpers.sh"
 
-broken() { echo "broken: $1"; cat errors; exit 1; }
+evidence=errors
 has_total() { "$PROGRAM" --gate "$1" | grep -q "^Total spent: $2 "; }
-log() { printf '%s\n' analyst,count "$@"; }
 { log; yes cy,0 | head -n 5000000; yes ann,9999 | head -n 3; } > long.csv
 
 # Runs the long log on a new g in the new folder $1, and the command $2 in the middle of it.
 meddle() {
   mkdir "$top/$1" "$top/$1/safe"
   cd "$top/$1"
-  "$PROGRAM" --gate g --budget 1000000 --threshold 1000 --cutoff 3 > /dev/null
+  "$PROGRAM" --gate g $policy > /dev/null
   cp g before
   "$PROGRAM" ../long.csv --gate g > report 2> errors &
   until ls -A | grep -q saving; do kill -0 $! || broken 'the run makes its hidden file'; done

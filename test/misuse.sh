@@ -2,8 +2,9 @@
 # Some rules hold because the code that would break them doesn't compile. No other test would notice
 # if it began to, so this adds each misuse to a copy of the source, and expects the compiler's error.
 set -eu
+. "$(dirname "$0")/helpers.sh"
 
-project=$(cd "$(dirname "$0")/.." && pwd)
+evidence=report
 work=$(mktemp -d)
 trap 'rm -rf "$work"' EXIT
 mkdir "$work/src"
@@ -20,16 +21,13 @@ compiles() {
 
 # Expects the function $2 to be rejected with the error $1.
 rejected() {
-  if compiles "$2" || ! grep -q "^src/caller.stet:4:[0-9]*: error: $1:" report; then
-    echo "expected the error $1 for: $2"
-    cat report
-    exit 1
-  fi
+  ! compiles "$2" && grep -q "^src/caller.stet:4:[0-9]*: error: $1:" report \
+    || broken "the error is $1 for: $2"
 }
 
 # Proper use compiles, so each error below comes from its misuse.
 compiles 'fn use(g: Gate, n: NoisyThreshold) -> Text { "{g.positives} {n.share}" }' \
-  || { cat report; exit 1; }
+  || broken 'proper use compiles'
 
 # A caller can't spend a budget twice, or change what has been spent.
 rejected unmet-trait 'fn use(g: Gate) -> Gate { copy g }'
