@@ -34,11 +34,26 @@ rejected() {
 rejected not-public gate 'fn use(g: gate.Gate) { _ = g.to_saved() }'
 rejected not-listed gate/gate_file 'fn use() { _ = gate_file.load("g") }'
 
+# The service's first argument says which part it plays.
 cat > src/main.stet <<'END'
 import io
 import tasks
 import team/gate { Closed, Policy }
 import team/gate/kept_gate { Damaged, KeptGate }
+
+// Makes a gate, prints one answer, and waits for the script to kill it.
+fn make_and_wait() {
+  made = KeptGate.create("g", Policy { budget: 1_000_000, threshold: 1000, cutoff: 3 })
+  io.write_stdout("{made.ask(`Li, "Zoë"`, 1_000_000)}\n")
+  _ = tasks.sleep(60s)
+}
+
+// Prints what that gate has spent, and asks it two more queries.
+fn ask_again() {
+  opened = KeptGate.open("g") catch Damaged { return Console.print("damaged") }
+  Console.print("{opened.ledger().total} {opened.ask("bo", 1_000_000)}")
+  _ = opened.ask("bo", 0) catch Closed { return Console.print("refused") }
+}
 
 // Keeps the gate open while the script, which it waits for on standard input, changes it.
 fn follow_changes() {
@@ -56,26 +71,20 @@ fn ask_in_a_crowd(count: Int) {
 }
 
 fn main() {
-  if Env.args() is [argument] and argument.to_int() is some(count) { return ask_in_a_crowd(count) }
-  if io.exists("moving") { return follow_changes() }
-
-  if not io.exists("g") {
-    made = KeptGate.create("g", Policy { budget: 1_000_000, threshold: 1000, cutoff: 3 })
-    io.write_stdout("{made.ask(`Li, "Zoë"`, 1_000_000)}\n")
-    _ = tasks.sleep(60s)
-    return
+  match Env.args().map(argument => argument[..]) {
+    ["make"] => make_and_wait()
+    ["ask"] => ask_again()
+    ["follow"] => follow_changes()
+    ["crowd", count] => ask_in_a_crowd(count.to_int() else panic("the count is a number"))
+    else => panic("the script names a part")
   }
-
-  opened = KeptGate.open("g") catch Damaged { return Console.print("damaged") }
-  Console.print("{opened.ledger().total} {opened.ask("bo", 1_000_000)}")
-  _ = opened.ask("bo", 0) catch Closed { return Console.print("refused") }
 }
 END
 stet build src/main.stet --dev -o service > report 2>&1 || broken 'a service builds'
 
 # The service is killed as soon as it has its answer.
 mkfifo answers
-./service > answers &
+./service make > answers &
 read -r answer < answers
 kill -KILL $!
 wait
@@ -84,18 +93,18 @@ wait
 "$PROGRAM" --gate g > report
 grep -qx '333333  Li, "Zoë"' report || broken 'the command sees what the service spent'
 log ann,1000000 cy,0 | "$PROGRAM" - --gate g > report
-./service > report
+./service ask > report
 printf '%s\n' '666666 above' refused | cmp -s - report || broken 'the service sees what the command spent'
 
 printf x >> g
-./service > report
+./service ask > report
 grep -qx damaged report || broken 'the service can tell a damaged gate'
 
 # A service that has a gate open follows the command's threshold, and the command follows its.
 log ann,3000 cy,0 | "$PROGRAM" - --gate moving $policy > report
 "$PROGRAM" --gate moving --new-threshold 5000 > report
 mkfifo pause
-./service < pause > answers &
+./service follow < pause > answers &
 exec 3> pause 4< answers
 read -r answer <&4
 [ "$answer" = below ] || broken 'the service starts with the threshold that was set last'
@@ -112,7 +121,7 @@ grep -qx '   2  below   ann' report && grep -q '^Total spent: 666666 ' report \
 crowd() {
   rm -f crowded
   "$PROGRAM" --gate crowded $policy > report
-  (ulimit -n 1024; ./service "$1" > report 2>&1) || broken 'no task in a crowd fails'
+  (ulimit -n 1024; ./service crowd "$1" > report 2>&1) || broken 'no task in a crowd fails'
   [ "$(cat report)" = "$2" ] || broken 'each task in a crowd gets its answer'
   "$PROGRAM" --gate crowded > report
 }
