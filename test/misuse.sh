@@ -50,3 +50,5 @@ rejected over-limits 'fn use() -> NoisyThreshold { threshold.restore(0, 0, 1) }'
 rejected over-limits 'fn use(g: Gate) -> i128 { g.to_saved().level }'
 rejected over-limits 'fn use(s: gate.SavedGate) -> Gate { Gate.restore(s) }'
 rejected over-limits 'fn use() -> Gate { gate_file.load("g") }'
+rejected not-public 'fn use(g: Gate) -> List<u8> { gate_file.encode(g, 0) }'
+rejected not-public 'fn use(contents: [u8]) -> Gate { gate_file.decode(contents) }'
