@@ -8,14 +8,15 @@ import system { Disk }
 import ./checked_disk { CheckedDisk }
 import ./gate { Gate, Policy, SavedGate }
 
-// Makes a gate, lets `ask` put these analysts' queries to it, and saves it. Returns the gate and
-// the answers once they're on disk. It fails with :exists if the name is taken.
-pub fn create<Answers: Owned>(
+// Makes a gate, lets `change` work on it, and saves it. Returns the gate and `change`'s result once
+// the gate is on disk. `analysts` is everyone whose queries `change` may ask, since the file's size
+// is settled first. It fails with :exists if the name is taken.
+pub fn create<R: Owned>(
   path: Path,
   policy: Policy,
   analysts: Set<Str>,
-  ask: fn(edit Gate) -> Answers,
-) -> (Gate, Answers) fails io.Error {
+  change: fn(edit Gate) -> R,
+) -> (Gate, R) fails io.Error {
   claim before io.save_new_private(saved_at, saved, _) {
     saved_at.display() == path.display() and last encode returned contents and saved == contents
   }
@@ -24,24 +25,25 @@ pub fn create<Answers: Owned>(
 
   var kept = Gate(policy)
   size = size_after(kept, analysts) else fail io.error(path, :too_large)
-  answers = ask(edit kept)
+  value = change(edit kept)
   io.save_new_private(path, encode(kept, size))
-  (kept, answers)
+  (kept, value)
 }
 
-// Does the same with the gate that's in the file, while other updates wait. It fails with :missing
-// if there's none. If some other program changes the file meanwhile, it drops the answers and
-// starts over. It fails and saves nothing if the file is moved meanwhile, or is another user's.
-pub fn update<Answers: Owned>(
+// Does the same with the gate that's in the file, while other updates wait, so `change` may ask it
+// queries or set its threshold. It fails with :missing if there's no gate. If some other program
+// changes the file meanwhile, it drops the result and starts over. It fails and saves nothing if
+// the file is moved meanwhile, or is another user's.
+pub fn update<R: Owned>(
   path: Path,
   analysts: Set<Str>,
-  ask: readonly fn(edit Gate) -> Answers,
-) -> (Gate, Answers) fails io.Error | Damaged {
+  change: readonly fn(edit Gate) -> R,
+) -> (Gate, R) fails io.Error | Damaged {
   claim before io.update_private(updated, _, _, _) { updated.display() == path.display() }
   claim if succeeds { io.update_private returned _ }
 
   check_is_file(path)
-  var outcome: (Gate, Answers)? = none, disk = CheckedDisk()
+  var outcome: (Gate, R)? = none, disk = CheckedDisk()
 
   // Unlike io.update, this writes even the same bytes again. So an answer below the threshold fails
   // to be saved whenever a positive one would.
@@ -54,9 +56,9 @@ pub fn update<Answers: Owned>(
 
       var kept = decode(contents else fail io.error(path, :missing))
       size = size_after(kept, analysts) else fail io.error(path, :too_large)
-      answers = ask(edit kept)
+      value = change(edit kept)
       updated = encode(kept, size)
-      outcome = (kept, answers)
+      outcome = (kept, value)
       updated
     })
   } catch io.Error(e) {
