@@ -8,7 +8,7 @@ import system { At, Disk, FsError, OpenFile, Overwrite }
 import unix { FileInfo }
 
 pub type CheckedDisk {
-  replaced: At? = none,  // the name that the draft, which is the hidden file, will be given
+  target: At? = none,  // the name that the draft, which is the hidden file, will be given
   pub readonly found_other_owner: Bool = false,
 }
 
@@ -30,7 +30,7 @@ pub CheckedDisk is Disk {
     overwrite: Overwrite,
     mode: Int?,
   ) -> Disk.draft_in_turn {
-    @replaced = folder.entry(name)
+    @target = folder.entry(name)
     made = Disk.draft_in_turn(folder, name, overwrite, mode)
     if made is :ok(draft) and @refusal(draft) is some(reason) {
       _ = Disk.unlink(draft)
@@ -48,7 +48,7 @@ pub CheckedDisk is Disk {
 
 // A draft may only replace a plain file that has the same owner.
 fn CheckedDisk.refusal(edit self, draft: OpenFile) -> FsError? {
-  at = @replaced else return :invalid
+  at = @target else return :invalid
   match (FileInfo.stat_of(draft), FileInfo.stat(at, follow: false)) {
     (:failed(reason), _) | (_, :failed(reason)) => reason
     (_, :ok(found)) if found.kind is not :file => :changed

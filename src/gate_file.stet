@@ -23,11 +23,11 @@ pub fn create<R: Owned>(
 
   claim if succeeds { io.save_new_private returned _ }
 
-  var kept = Gate(policy)
-  size = size_after(kept, analysts) else fail io.error(path, :too_large)
-  value = change(edit kept)
-  io.save_new_private(path, encode(kept, size))
-  (kept, value)
+  var gate = Gate(policy)
+  size = size_after(gate, analysts) else fail io.error(path, :too_large)
+  value = change(edit gate)
+  io.save_new_private(path, encode(gate, size))
+  (gate, value)
 }
 
 // Does the same with the gate that's in the file, while other updates wait, so `change` may ask it
@@ -54,11 +54,11 @@ pub fn update<R: Owned>(
       claim before decode(read_now) { contents is some(held) and read_now == held }
       claim if succeeds { last encode returned encoded and result == encoded }
 
-      var kept = decode(contents else fail io.error(path, :missing))
-      size = size_after(kept, analysts) else fail io.error(path, :too_large)
-      value = change(edit kept)
-      updated = encode(kept, size)
-      outcome = (kept, value)
+      var gate = decode(contents else fail io.error(path, :missing))
+      size = size_after(gate, analysts) else fail io.error(path, :too_large)
+      value = change(edit gate)
+      updated = encode(gate, size)
+      outcome = (gate, value)
       updated
     })
   } catch io.Error(e) {
@@ -91,12 +91,12 @@ pub fn load(path: Path) -> Gate fails io.Error | Damaged {
   }
 
   check_is_file(path)
-  kept = decode(io.read(path))
+  gate = decode(io.read(path))
 
   // The run that saved this may not have synced its name yet, and a power cut would then take back
   // spending that has been shown.
   io.sync_parent(path)
-  kept
+  gate
 }
 
 // A pipe or a device might never end. And a wrong name should fail as missing even where nothing
@@ -107,13 +107,13 @@ fn check_is_file(path: Path) fails io.Error | Damaged {
 }
 
 // Whether the gate is the latest one that was read from a file.
-pub spec fn was_just_read(kept: Gate) -> Bool {
-  last Gate.restore(saved) returned _ and identical(kept, Gate.restore(saved))
+pub spec fn was_just_read(gate: Gate) -> Bool {
+  last Gate.restore(saved) returned _ and identical(gate, Gate.restore(saved))
 }
 
 // Whether the gate is the latest one that was encoded for a file, and a save has succeeded.
-pub spec fn was_saved(kept: Gate) -> Bool {
+pub spec fn was_saved(gate: Gate) -> Bool {
   last Gate.to_saved returned saved
-    and identical(kept, Gate.restore(saved))
+    and identical(gate, Gate.restore(saved))
     and (io.save_new_private returned _ or io.update_private returned _)
 }

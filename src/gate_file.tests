@@ -6,11 +6,11 @@ import ./gate { Closed, Policy, far_above, far_below }
 
 with Random = FakeRandom.new()
 
-fn planned_size(kept: Gate, analysts: Set<Str>) -> Size {
-  size_after(kept, analysts) else panic("a test's names fit in a file")
+fn planned_size(gate: Gate, analysts: Set<Str>) -> Size {
+  size_after(gate, analysts) else panic("a test's names fit in a file")
 }
 
-fn file_of(kept: Gate) -> List<u8> { encode(kept, planned_size(kept, Set())) }
+fn file_of(gate: Gate) -> List<u8> { encode(gate, planned_size(gate, Set())) }
 
 fn used_gate() -> Gate {
   var used = Gate(Policy { budget: 1_000_000, threshold: 1000, cutoff: 3 })
@@ -41,17 +41,17 @@ fn first_release_file() -> List<u8> {
 }
 
 test "a gate from the first release still opens, and is saved as it was" {
-  kept = decode(first_release_file())
-  expect kept.policy == Policy { budget: 1_000_000, threshold: 1000, cutoff: 3 }
-  expect kept.ledger.by_analyst == Map.of_pairs([("ann", 333_333), ("cy", 0)])
-  expect kept.positives == 1 and kept.to_saved().level == 995
-  expect file_of(kept) == first_release_file()
+  gate = decode(first_release_file())
+  expect gate.policy == Policy { budget: 1_000_000, threshold: 1000, cutoff: 3 }
+  expect gate.ledger.by_analyst == Map.of_pairs([("ann", 333_333), ("cy", 0)])
+  expect gate.positives == 1 and gate.to_saved().level == 995
+  expect file_of(gate) == first_release_file()
 }
 
 test "a gate still opens if it has a name that a log can't have now" {
-  var kept = used_gate()
-  expect kept.ask("ann,4810\rbo", far_below) == :below
-  expect decode(file_of(kept)).ledger.by_analyst.has("ann,4810\rbo")
+  var gate = used_gate()
+  expect gate.ask("ann,4810\rbo", far_below) == :below
+  expect decode(file_of(gate)).ledger.by_analyst.has("ann,4810\rbo")
 }
 
 test "a noisy threshold reads back even if it's too far out for an Int" {
@@ -102,20 +102,20 @@ test "a level that no noise could reach is refused, even with the right CRC" {
 }
 
 test "the answers don't change the file's size" (policy: Policy, queries: List<(Text, Int)>) {
-  var kept = Gate(policy)
-  size = planned_size(kept, Set.of(queries.map(query => query.0[..])))
+  var gate = Gate(policy)
+  size = planned_size(gate, Set.of(queries.map(query => query.0[..])))
   for (analyst, count) in queries {
-    _ = kept.ask(analyst, count) catch Closed { break }
+    _ = gate.ask(analyst, count) catch Closed { break }
   }
 
-  expect encode(kept, size).size == size
+  expect encode(gate, size).size == size
 }
 
 test "the largest numbers and a long name fit the size too" {
   name = "x".repeat(70_000)
-  var kept = Gate(Policy { budget: Int.max_value(), threshold: Int.min_value(), cutoff: 1 })
-  size = planned_size(kept, Set.of([name[..]]))
-  expect kept.ask(name, 0) == :above
+  var gate = Gate(Policy { budget: Int.max_value(), threshold: Int.min_value(), cutoff: 1 })
+  size = planned_size(gate, Set.of([name[..]]))
+  expect gate.ask(name, 0) == :above
 
-  expect encode(kept, size).size == size
+  expect encode(gate, size).size == size
 }

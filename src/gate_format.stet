@@ -27,11 +27,11 @@ Damaged is Shown {
 // The size that the file will have once these analysts have asked their queries. It's settled
 // before they do, or a disk with room for some answers and not for others would give them away.
 // It's none if the file would be too large to hold in a list.
-fn size_after(kept: Gate, analysts: Set<Str>) -> Size? uses nothing {
-  listed = kept.ledger.by_analyst
+fn size_after(gate: Gate, analysts: Set<Str>) -> Size? uses nothing {
+  listed = gate.ledger.by_analyst
   var size: Size = max_base_size
   for analyst, _ in listed { size = try Size.of(size + analyst.size + max_row_size) }
-  if kept.is_closed() { return size }
+  if gate.is_closed() { return size }
 
   for analyst in analysts {
     if not listed.has(analyst) { size = try Size.of(size + analyst.size + max_row_size) }
@@ -40,10 +40,10 @@ fn size_after(kept: Gate, analysts: Set<Str>) -> Size? uses nothing {
   size
 }
 
-fn encode(kept: Gate, size: Size) -> List<u8> uses nothing {
-  claim is_file_of(result, kept)
+fn encode(gate: Gate, size: Size) -> List<u8> uses nothing {
+  claim is_file_of(result, gate)
 
-  saved = bytes.encode(kept.to_saved())
+  saved = bytes.encode(gate.to_saved())
   checked_size = max(size - number_size, header_size + saved.size)
   var contents = copy signature.bytes
   contents.put_be64(u64(checked_size + number_size))
@@ -77,9 +77,9 @@ fn is_intact(contents: [u8]) -> Bool {
     and contents.be64(checked_size) == crc.crc64(0, contents[..checked_size])
 }
 
-spec fn is_file_of(contents: [u8], kept: Gate) -> Bool {
+spec fn is_file_of(contents: [u8], gate: Gate) -> Bool {
   is_intact(contents) and any end in header_size..=contents.size {
-    bytes.spells(contents[header_size..end], kept.to_saved())
+    bytes.spells(contents[header_size..end], gate.to_saved())
   }
 }
 

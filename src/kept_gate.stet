@@ -51,8 +51,8 @@ pub fn KeptGate.ask(self, analyst: Str, count: Int) -> Answer fails Closed | io.
   claim never panics except [noise.geometric, noise.exp_chance]
 
   (_, answer) = in_line(@path, :saving, () => {
-    gate_file.update<Answer?>(@path, Set.of([analyst]), (edit kept) => {
-      kept.ask(analyst, count) catch Closed { none }
+    gate_file.update<Answer?>(@path, Set.of([analyst]), (edit gate) => {
+      gate.ask(analyst, count) catch Closed { none }
     })
   })
 
@@ -77,7 +77,7 @@ pub fn KeptGate.set_threshold(self, threshold: Int) -> Int fails io.Error | Dama
   claim never panics
 
   in_line(@path, :saving, () => {
-    gate_file.update(@path, Set(), (edit kept) => kept.set_threshold(threshold)).1
+    gate_file.update(@path, Set(), (edit gate) => gate.set_threshold(threshold)).1
   })
 }
 
@@ -90,9 +90,13 @@ pub fn KeptGate.ledger(self) -> Ledger fails io.Error | Damaged
 // Readers have a line of their own, so that they never wait for another program's save.
 type Line = reading | saving
 
+// How many of a line's tasks may be at the file.
+const tasks_at_once = 1
+
 // Lets this program's tasks go to a gate's file one at a time. Otherwise each would hold a file
 // open while it waited, and keep trying for the lock. It's still that lock that keeps saves apart.
 fn in_line<R>(path: Path, line: Line, use_file: fn() -> R fails io.Error | Damaged) -> R {
-  slots.run_when_free("query-gate {line} {path.display()}", () => 1, forever, use_file)
+  key = "query-gate {line} {path.display()}"
+  slots.run_when_free(key, max_slots: () => tasks_at_once, timeout: forever, use_file)
     else fail io.error(path, if tasks.cancel_reason() is :timed_out { :busy } else { :canceled })
 }

@@ -151,13 +151,13 @@ test "tasks that ask at once take turns" {
 
 test "tasks that change the threshold while others ask lose no change and no spending" {
   kept = KeptGate.create("g", policy)
-  replaced = simulate(only: [], () => tasks.map_index(3, at => {
+  previous = simulate(only: [], () => tasks.map_index(3, at => {
     expect kept.ask("analyst {at}", high) == :above
     kept.set_threshold(at)
   }))
 
   // Each threshold was replaced just once.
-  expect (replaced + [kept.set_threshold(0)]).sorted() == [0, 1, 2, 1000]
+  expect (previous + [kept.set_threshold(0)]).sorted() == [0, 1, 2, 1000]
   expect kept.ledger().by_analyst.values() == [333_333, 333_333, 333_333]
 }
 

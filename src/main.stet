@@ -220,23 +220,23 @@ fn answer_all(source: Source, queries: [Query]) -> (Gate, List<Answer>, Int?) {
         path,
         policy,
         analysts_in(queries),
-        (edit kept) => replay.run(edit kept, queries),
+        (edit gate) => replay.run(edit gate, queries),
       )
 
       (made, given, none)
     }
     :resume(path, none) if queries.is_empty() => (gate_file.load(path), [], none)
     :resume(path, none) => {
-      (updated, given) = gate_file.update(path, analysts_in(queries), (edit kept) => {
-        replay.run(edit kept, queries)
+      (updated, given) = gate_file.update(path, analysts_in(queries), (edit gate) => {
+        replay.run(edit gate, queries)
       })
 
       (updated, given, none)
     }
     :resume(path, some(wanted)) => {
-      (updated, (given, replaced)) = gate_file.update(path, analysts_in(queries), (edit kept) => {
-        previous = kept.set_threshold(wanted)
-        (replay.run(edit kept, queries), previous)
+      (updated, (given, replaced)) = gate_file.update(path, analysts_in(queries), (edit gate) => {
+        previous = gate.set_threshold(wanted)
+        (replay.run(edit gate, queries), previous)
       })
 
       (updated, given, replaced)

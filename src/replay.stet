@@ -3,10 +3,10 @@ import ./gate { Answer, Closed, Gate }
 import ./query_log { Query }
 
 // Returns the answers in order. There are fewer answers than queries if the gate closes first.
-pub fn run(edit replayed: Gate, queries: [Query]) -> List<Answer> uses Random {
-  claim replayed.policy == old replayed.policy
+pub fn run(edit gate: Gate, queries: [Query]) -> List<Answer> uses Random {
+  claim gate.policy == old gate.policy
   claim result.size <= queries.size
-  claim result.size == queries.size or replayed.positives == replayed.policy.cutoff
+  claim result.size == queries.size or gate.positives == gate.policy.cutoff
 
   // The gate is asked each query once, in order, and just as it was logged. Even rounding a count
   // would let one person move it by more than the noise is sized for.
@@ -19,18 +19,18 @@ pub fn run(edit replayed: Gate, queries: [Query]) -> List<Answer> uses Random {
   claim result == Gate.ask.calls.filter_map(call => call.result)
 
   // Every positive answer that's returned has been paid for, by the analyst who asked.
-  claim replayed.positives == old replayed.positives + result.count(answer => answer is :above)
+  claim gate.positives == old gate.positives + result.count(answer => answer is :above)
   claim every analyst: Text {
-    replayed.ledger.spent_by(analyst)
-      == (old replayed).ledger.spent_by(analyst)
-        + owed_by(analyst, queries, result, replayed.policy.share())
+    gate.ledger.spent_by(analyst)
+      == (old gate).ledger.spent_by(analyst)
+        + owed_by(analyst, queries, result, gate.policy.share())
   }
 
   var answers = List<Answer>()
   for at, query in queries {
     invariant answers.size == at and Gate.ask.calls.size == at
 
-    answers.push(replayed.ask(query.analyst, query.count) catch Closed { break })
+    answers.push(gate.ask(query.analyst, query.count) catch Closed { break })
   }
 
   answers

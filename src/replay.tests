@@ -5,7 +5,7 @@ with Random = FakeRandom.new()
 
 test "with next to no noise, a difference of 1 in a count decides its answer" {
   threshold = each(-17, 0, 1234, Int.max_value() - 1)
-  var replayed = Gate(Policy { budget: Int.max_value(), threshold, cutoff: 2 })
+  var gate = Gate(Policy { budget: Int.max_value(), threshold, cutoff: 2 })
   queries = [
     Query { line: 2, analyst: "ann", count: threshold },
     Query { line: 3, analyst: "bo", count: threshold + 1 },
@@ -14,8 +14,8 @@ test "with next to no noise, a difference of 1 in a count decides its answer" {
     Query { line: 6, analyst: "cy", count: threshold + 1 },
   ]
 
-  expect run(edit replayed, queries) == [:below, :above, :below, :above]
+  expect run(edit gate, queries) == [:below, :above, :below, :above]
   share = Int.max_value() / 2
-  expect replayed.ledger.by_analyst == Map.of_pairs([("ann", 0), ("bo", share), ("Bo", share)])
-  expect run(edit replayed, queries).is_empty()
+  expect gate.ledger.by_analyst == Map.of_pairs([("ann", 0), ("bo", share), ("Bo", share)])
+  expect run(edit gate, queries).is_empty()
 }

@@ -23,23 +23,23 @@ pub fn answers(queries: [Query], given: [Answer]) -> Text uses nothing {
   unicode.format_table(rows, [:right])
 }
 
-pub fn ledger(replayed: Gate, refused: Int) -> Text uses nothing {
+pub fn ledger(gate: Gate, refused: Int) -> Text uses nothing {
   // Each of the ledger's analysts has a row, in order and with just what they spent.
   claim last unicode.format_table returned formatted and result.starts_with(formatted)
   claim before unicode.format_table(listed, _) {
-    listed.size == replayed.ledger.by_analyst.size + 1
-      and every at, entry in replayed.ledger.by_analyst.entry_list() {
+    listed.size == gate.ledger.by_analyst.size + 1
+      and every at, entry in gate.ledger.by_analyst.entry_list() {
         listed[at + 1] == ["{entry.value}", entry.key]
       }
   }
 
   var rows: List<List<Text>> = [["spent", "analyst"]]
-  for analyst, spent in replayed.ledger.by_analyst { rows.push(["{spent}", analyst]) }
+  for analyst, spent in gate.ledger.by_analyst { rows.push(["{spent}", analyst]) }
 
-  state = if replayed.is_closed() { "closed" } else { "open" }
+  state = if gate.is_closed() { "closed" } else { "open" }
   unicode.format_table(rows, [:right])
-    + "\nTotal spent: {replayed.ledger.total} of {replayed.ledger.budget} millionths of epsilon\n"
-    + "Positive answers: {replayed.positives} of {replayed.policy.cutoff}, so the gate is {state}\n"
+    + "\nTotal spent: {gate.ledger.total} of {gate.ledger.budget} millionths of epsilon\n"
+    + "Positive answers: {gate.positives} of {gate.policy.cutoff}, so the gate is {state}\n"
     + "Queries refused: {refused}\n"
 }
 
