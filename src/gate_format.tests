@@ -1,5 +1,3 @@
-// Tests the bytes of a gate's file, which src/gate_format.stet lays out. The tests of the command
-// and of kept_gate cover making, updating and loading it.
 import clock { FakeRandom }
 import codec
 import ./gate { Closed, Policy, far_above, far_below }
