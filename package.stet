@@ -11,7 +11,7 @@ limits src/main.stet
   only src/threshold may use src/noise.stet
   only src/gate may use src/threshold.draw, src/threshold.NoisyThreshold.is_exceeded_by
   only src/gate may use src/threshold.NoisyThreshold.move_to
-  only src/gate may use src/threshold.NoisyThreshold.level_to_save, src/threshold.restore
+  only src/gate may use src/threshold.NoisyThreshold.to_saved, src/threshold.restore
   only src/gate, src/gate_file may use src/gate.Gate.to_saved, src/gate.Gate.restore
   only src/main, src/kept_gate may use src/gate_file.stet
   only src/gate_file may use Disk.implement
@@ -19,4 +19,4 @@ limits src/main.stet
   only src/main, src/query_log may use LogLine
 
   // Any other function there might hand out the noisy threshold, so making one pub isn't enough.
-  only src/threshold may use src/threshold.stet except src/threshold.draw, src/threshold.NoisyThreshold.is_exceeded_by, src/threshold.NoisyThreshold.move_to, src/threshold.NoisyThreshold.level_to_save, src/threshold.restore
+  only src/threshold may use src/threshold.stet except src/threshold.draw, src/threshold.NoisyThreshold.is_exceeded_by, src/threshold.NoisyThreshold.move_to, src/threshold.NoisyThreshold.to_saved, src/threshold.restore

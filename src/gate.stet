@@ -17,7 +17,7 @@ import ./threshold { NoisyThreshold }
 claim never uses NoisyThreshold.is_exceeded_by except [Gate.ask]
 claim never uses threshold.draw except [Gate.new, Gate.ask]
 claim never uses NoisyThreshold.move_to except [Gate.set_threshold]
-claim never uses NoisyThreshold.level_to_save except [Gate.to_saved]
+claim never uses NoisyThreshold.to_saved except [Gate.to_saved]
 claim never uses threshold.restore except [Gate.restore]
 
 pub type Share = threshold.Share
@@ -156,16 +156,21 @@ internal fn Gate.set_threshold(edit self, new_threshold: Int) -> Int uses nothin
 
 // All that a gate remembers, including its noisy threshold. It's only for a gate's file: anyone
 // else could read the threshold from it, or restore it twice and spend the budget again.
-internal data SavedGate { policy: Policy, ledger: Ledger, positives: Int, level: i128 }
+internal data SavedGate { policy: Policy, ledger: Ledger, positives: Int, noisy_threshold: i128 }
   where 0 <= positives <= policy.cutoff
     and ledger.budget == policy.budget
     and ledger.total == positives * policy.share()
 
-SavedGate is Bytes { is_saved = true }
+// A field's name is part of its bytes, and gates' files have always called this one "level".
+SavedGate is Bytes {
+  is_saved = true
+  noisy_threshold as "level"
+}
 
-// Noise is an Int, so a level that's any further from the threshold was never drawn.
-internal fn SavedGate.has_possible_level(self) -> Bool {
-  i128(@policy.threshold) + Int.min_value() <= @level <= i128(@policy.threshold) + Int.max_value()
+// Noise is an Int, so a noisy threshold that's any further from the plain one was never drawn.
+internal fn SavedGate.has_possible_noise(self) -> Bool {
+  plain = i128(@policy.threshold)
+  plain + Int.min_value() <= @noisy_threshold <= plain + Int.max_value()
 }
 
 internal fn Gate.to_saved(self) -> SavedGate uses nothing {
@@ -173,15 +178,15 @@ internal fn Gate.to_saved(self) -> SavedGate uses nothing {
     policy: @policy,
     ledger: @ledger,
     positives: @positives,
-    level: @noisy.level_to_save(),
+    noisy_threshold: @noisy.to_saved(),
   }
 }
 
 internal fn Gate.restore(take saved: SavedGate) -> Gate uses nothing {
-  require saved.has_possible_level()
+  require saved.has_possible_noise()
 
-  SavedGate { policy, ledger, positives, level } = take saved
-  noisy = threshold.restore(policy.threshold, level, policy.share())
+  SavedGate { policy, ledger, positives, noisy_threshold } = take saved
+  noisy = threshold.restore(policy.threshold, noisy_threshold, policy.share())
   Gate { policy, ledger, positives, noisy }
 }
 

@@ -66,7 +66,7 @@ test "a restored gate has the same policy, ledger and noisy threshold" {
   expect Random.below.calls.size == draws
   expect restored.policy == stopped.policy and restored.positives == 1
   expect restored.ledger.by_analyst.keys() == ["cy", "ann"] and restored.ledger == stopped.ledger
-  expect restored.noisy.level_to_save() == stopped.noisy.level_to_save()
+  expect restored.noisy.to_saved() == stopped.noisy.to_saved()
   expect restored.noisy.share == 1
 }
 
@@ -75,12 +75,12 @@ test "a change of threshold moves the noisy one by just as much, and draws nothi
   changes: List<Int>,
 ) {
   var changed = Gate(Policy { budget: 3, threshold: first, cutoff: 3 }), current = first
-  noise = changed.noisy.level_to_save() - first
+  noise = changed.noisy.to_saved() - first
   draws = Random.below.calls.size
   for next in changes + [Int.max_value(), Int.min_value(), Int.max_value(), first, first] {
     expect changed.set_threshold(next) == current
     expect changed.policy == Policy { budget: 3, threshold: next, cutoff: 3 }
-    expect changed.noisy.level_to_save() - next == noise
+    expect changed.noisy.to_saved() - next == noise
     current = next
   }
 

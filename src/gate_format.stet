@@ -65,7 +65,7 @@ fn decode(contents: [u8]) -> Gate fails Damaged uses nothing {
 
   var at = header_size
   saved = bytes.try_decode_at<SavedGate>(contents, edit at) else fail Damaged {}
-  if not saved.has_possible_level() { fail Damaged {} }
+  if not saved.has_possible_noise() { fail Damaged {} }
   Gate.restore(saved)
 }
 

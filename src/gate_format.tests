@@ -42,7 +42,7 @@ test "a gate from the first release still opens, and is saved as it was" {
   gate = decode(first_release_file())
   expect gate.policy == Policy { budget: 1_000_000, threshold: 1000, cutoff: 3 }
   expect gate.ledger.by_analyst == Map.of_pairs([("ann", 333_333), ("cy", 0)])
-  expect gate.positives == 1 and gate.to_saved().level == 995
+  expect gate.positives == 1 and gate.to_saved().noisy_threshold == 995
   expect file_of(gate) == first_release_file()
 }
 
@@ -87,9 +87,10 @@ test "a file that's made to match its CRC still has to keep the gate's rules" {
   }
 }
 
-test "a level that no noise could reach is refused, even with the right CRC" {
-  level = each(i128(Int.max_value()) + 1001, i128(Int.min_value()) + 999, i128.max_value())
-  saved = bytes.encode(SavedGate { ..used_gate().to_saved(), level })
+test "a noisy threshold that no noise could reach is refused, even with the right CRC" {
+  noisy_threshold =
+    each(i128(Int.max_value()) + 1001, i128(Int.min_value()) + 999, i128.max_value())
+  saved = bytes.encode(SavedGate { ..used_gate().to_saved(), noisy_threshold })
   var forged = copy signature.bytes
   forged.put_be64(u64(header_size + saved.size + number_size))
   forged.extend(saved)

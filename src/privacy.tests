@@ -21,10 +21,10 @@ const runs: List<Text> = [
 // The probability of one round's answers, summed over all the noisy thresholds that matter.
 fn round_probability(answers: Str, counts: [Int]) -> F64 {
   var total = 0.0
-  for offset in -100..=100 {
-    var probability = laplace_above(2.0, offset - 1) - laplace_above(2.0, offset)
+  for noise in -100..=100 {
+    var probability = laplace_above(2.0, noise - 1) - laplace_above(2.0, noise)
     for at, answer in answers.bytes {
-      above = laplace_above(4.0, 10 + offset - counts[at])
+      above = laplace_above(4.0, 10 + noise - counts[at])
       probability *= if answer == '1' { above } else { 1.0 - above }
     }
 

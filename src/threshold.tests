@@ -13,15 +13,15 @@ test "with next to no noise, only a count that's over the threshold exceeds it" 
 }
 
 test "at epsilon 0.5, the threshold's noise has scale 4" {
-  levels = List.filled_by(trials, _ => draw(100, 500_000).unsealed())
+  drawn = List.filled_by(trials, _ => draw(100, 500_000).unsealed())
   for bound in -12..=12 by 3 {
-    hits = levels.count(level => level > 100 + bound)
+    hits = drawn.count(noisy => noisy > 100 + bound)
     expect is_plausible(hits, trials, laplace_above(4.0, bound))
   }
 }
 
 test "at epsilon 0.5, a count's noise has scale 8" {
-  noisy = NoisyThreshold { threshold: 100, offset: Hidden(0), share: 500_000 }
+  noisy = NoisyThreshold { threshold: 100, noise: Hidden(0), share: 500_000 }
   count = each(80, 95, 100, 101, 115)
   hits = List.filled_by(trials, _ => noisy.is_exceeded_by(count)).count(hit => hit)
   expect is_plausible(hits, trials, laplace_above(8.0, 100 - count))

@@ -40,14 +40,14 @@ rejected private-field 'fn use(edit g: Gate) { g.policy.threshold = 9 }'
 rejected private-field 'fn use(g: Gate) -> Int { g.noisy.share }'
 rejected not-printable 'fn use(g: Gate) -> Text { "{g}" }'
 rejected not-public 'fn use(n: NoisyThreshold) -> i128 { n.unsealed() }'
-rejected private-field 'fn use(n: NoisyThreshold) { _ = n.offset }'
+rejected private-field 'fn use(n: NoisyThreshold) { _ = n.noise }'
 rejected not-printable 'fn use(n: NoisyThreshold) -> Text { "{n}" }'
 rejected not-comparable 'fn use(a: NoisyThreshold, b: NoisyThreshold) -> Bool { a == b }'
 
 # What saves and restores a gate would allow both, so it's closed to callers.
-rejected over-limits 'fn use(n: NoisyThreshold) -> i128 { n.level_to_save() }'
+rejected over-limits 'fn use(n: NoisyThreshold) -> i128 { n.to_saved() }'
 rejected over-limits 'fn use() -> NoisyThreshold { threshold.restore(0, 0, 1) }'
-rejected over-limits 'fn use(g: Gate) -> i128 { g.to_saved().level }'
+rejected over-limits 'fn use(g: Gate) -> i128 { g.to_saved().noisy_threshold }'
 rejected over-limits 'fn use(s: gate.SavedGate) -> Gate { Gate.restore(s) }'
 rejected over-limits 'fn use() -> Gate { gate_file.load("g") }'
 rejected not-public 'fn use(g: Gate) -> List<u8> { gate_file.encode(g, 0) }'
