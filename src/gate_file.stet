@@ -62,25 +62,10 @@ pub fn update<R: Owned>(
       updated
     })
   } catch io.Error(e) {
-    fail failure_to_save(path, e, disk)
+    fail disk.error_for(path, e)
   }
 
   outcome else panic("an update that succeeds has read the gate")
-}
-
-// Only a fresh look says whether the gate is missing. A save also fails with :missing if its hidden
-// file has gone, and a steward who was told that would make a new gate, with a fresh budget.
-fn failure_to_save(path: Path, cause: io.Error, disk: CheckedDisk) -> io.Error {
-  is_gone = (io.stat(path) is none) catch _ { false }
-  if is_gone {
-    io.error(path, :missing)
-  } else if disk.found_other_owner {
-    io.Error { ..cause, path: "{cause.path} (only its owner can save it)" }
-  } else if cause.reason is :missing {
-    io.error(path, :changed)
-  } else {
-    cause
-  }
 }
 
 // Returns the gate only to be looked at, since nothing would save its answers.
