@@ -94,18 +94,18 @@ fn main() -> u8 {
   claim after query_log.parse(_) returned _ { io.write_stdout called or answer_all failed _ }
   claim (result == 0) == io.write_stdout returned _
   claim before report.answers(queries, given) {
-    any answer_all(_, asked) returned outcome { queries == asked and given == outcome.1 }
+    any answer_all(_, asked) returned outcome { queries == asked and given == outcome.answers }
   }
 
   claim before report.ledger(reported, refused) {
     any answer_all(_, queries) returned outcome {
-      identical(reported, outcome.0) and refused == queries.size - outcome.1.size
+      identical(reported, outcome.gate) and refused == queries.size - outcome.answers.size
     }
   }
 
   claim before report.threshold_change(current, previous) {
     any answer_all(_, _) returned outcome {
-      current == outcome.0.policy.threshold and previous == outcome.2
+      current == outcome.gate.policy.threshold and previous == outcome.previous_threshold
     }
   }
 
@@ -132,7 +132,7 @@ fn main() -> u8 {
     queries = query_log.parse(text) catch InvalidLog(e) { return io.report(1, "query-gate: {e}") }
   }
 
-  (replayed, given, replaced) = answer_all(source, queries) catch e {
+  outcome = answer_all(source, queries) catch e {
     return match e {
       Damaged(damage) => io.report(4, "query-gate: {damage}")
       io.Error(error) if is_wrong_name(source, error) => io.report(2, "query-gate: {error}")
@@ -140,10 +140,10 @@ fn main() -> u8 {
     }
   }
 
-  var output = if options.answers { report.answers(queries, given) + "\n" } else { "" }
-  output.add(report.ledger(replayed, refused: queries.size - given.size))
-  if replaced is some(previous) {
-    output.add(report.threshold_change(replayed.policy.threshold, previous))
+  var output = if options.answers { report.answers(queries, outcome.answers) + "\n" } else { "" }
+  output.add(report.ledger(outcome.gate, refused: queries.size - outcome.answers.size))
+  if outcome.previous_threshold is some(previous) {
+    output.add(report.threshold_change(outcome.gate.policy.threshold, previous))
   }
 
   io.write_stdout(output) catch e { return io.report(3, "query-gate: output was lost: {e}") }
@@ -151,9 +151,16 @@ fn main() -> u8 {
   0
 }
 
-// Returns the gate as the queries left it, its answers, and any threshold that this run replaced.
-// A kept gate has been saved by then.
-fn answer_all(source: Source, queries: [Query]) -> (Gate, List<Answer>, Int?) {
+// What a run did.
+type Outcome {
+  gate: Gate,                       // as the run left it
+  answers: List<Answer>,            // one for each query, until the gate closed
+  previous_threshold: Int? = none,  // if the run set a new one
+}
+
+// Makes or continues the gate, sets any new threshold, and then asks the queries. A kept gate has
+// been saved by the time that this returns.
+fn answer_all(source: Source, queries: [Query]) -> Outcome {
   claim if source is :unkept(_) { succeeds and replay.run.calls.size == 1 }
 
   // Each replay is of all the queries, on a gate of its own.
@@ -181,11 +188,11 @@ fn answer_all(source: Source, queries: [Query]) -> (Gate, List<Answer>, Int?) {
 
   claim if succeeds {
     if new_threshold_of(source) is some(wanted) {
-      result.0.policy.threshold == wanted
+      result.gate.policy.threshold == wanted
         and last Gate.restore(saved) returned _
-        and result.2 == saved.policy.threshold
+        and result.previous_threshold == saved.policy.threshold
     } else {
-      result.2 is none
+      result.previous_threshold is none
     }
   }
 
@@ -196,52 +203,50 @@ fn answer_all(source: Source, queries: [Query]) -> (Gate, List<Answer>, Int?) {
     io.update_private never called and io.save_new_private never called
   }
 
-  claim if succeeds and only_reads { gate_file.was_just_read(result.0) and result.1.is_empty() }
+  claim if succeeds and only_reads {
+    gate_file.was_just_read(result.gate) and result.answers.is_empty()
+  }
 
   // Otherwise what's returned is a replay's outcome, and it has been saved if the gate is kept.
   claim if succeeds and not only_reads {
     any replay.run(replayed, _) returned given {
-      identical(result.0, replayed) and result.1 == given
+      identical(result.gate, replayed) and result.answers == given
     }
   }
 
   claim if succeeds and not only_reads and source is not :unkept(_) {
-    gate_file.was_saved(result.0)
+    gate_file.was_saved(result.gate)
   }
 
   match source {
     :unkept(policy) => {
-      var unkept = Gate(policy)
-      given = replay.run(edit unkept, queries)
-      (unkept, given, none)
+      var gate = Gate(policy)
+      answers = replay.run(edit gate, queries)
+      Outcome { gate, answers }
     }
     :create(path, policy) => {
-      (made, given) = gate_file.create(
-        path,
-        policy,
-        analysts_in(queries),
-        (edit gate) => replay.run(edit gate, queries),
-      )
-
-      (made, given, none)
-    }
-    :resume(path, none) if queries.is_empty() => (gate_file.load(path), [], none)
-    :resume(path, none) => {
-      (updated, given) = gate_file.update(path, analysts_in(queries), (edit gate) => {
+      (made, answers) = gate_file.create(path, policy, analysts_in(queries), (edit gate) => {
         replay.run(edit gate, queries)
       })
 
-      (updated, given, none)
+      Outcome { gate: made, answers }
     }
-    :resume(path, some(wanted)) => {
-      (updated, (given, replaced)) = gate_file.update(path, analysts_in(queries), (edit gate) => {
-        previous = gate.set_threshold(wanted)
-        (replay.run(edit gate, queries), previous)
-      })
-
-      (updated, given, replaced)
-    }
+    :resume(path, new_threshold) => resume(path, new_threshold, queries)
   }
+}
+
+fn resume(path: Path, new_threshold: Int?, queries: [Query]) -> Outcome {
+  if new_threshold is none and queries.is_empty() {
+    return Outcome { gate: gate_file.load(path), answers: [] }
+  }
+
+  analysts = analysts_in(queries)
+  (updated, (previous_threshold, answers)) = gate_file.update(path, analysts, (edit gate) => {
+    previous: Int? = if new_threshold is some(wanted) { gate.set_threshold(wanted) } else { none }
+    (previous, replay.run(edit gate, queries))
+  })
+
+  Outcome { gate: updated, answers, previous_threshold }
 }
 
 fn analysts_in(queries: [Query]) -> Set<Str> {
