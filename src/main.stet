@@ -55,6 +55,17 @@ fn Options.policy(self) -> Policy fails cli.Error {
 
 fn wrong_usage(message: LogLine) -> cli.Error { cli.invalid("query-gate", message) }
 
+// The ways that a run can fail. A wrong option is left to cli.report, which exits with 2.
+table Exit        | code: u8 {
+  invalid_log     | 1
+  unreadable_log  | 2
+  wrong_gate_name | 2
+  output_lost     | 3
+  unusable_gate   | 4
+}
+
+fn exit_with(exit: Exit, reason: LogLine) -> u8 { io.report(exit.code, "query-gate: {reason}") }
+
 fn main() -> u8 {
   // There's one gate, and its policy is what the steward asked for.
   claim Gate.new.calls.size <= 1
@@ -122,33 +133,35 @@ fn main() -> u8 {
   source = options.source() catch e { return cli.report(e) }
 
   // The log is read first, so that a slow pipe doesn't hold up the gate's other users.
-  var queries = List<Query>()
-  if options.log is some(log) {
-    bytes = io.reader_or_stdin(log.path()).read_all() catch e {
-      return io.report(2, "query-gate: {e}")
+  queries = read_log(options.log) catch e {
+    return match e {
+      io.Error(error) => exit_with(:unreadable_log, "{error}")
+      NotUtf8(_) => exit_with(:invalid_log, "the log isn't UTF-8")
+      InvalidLog(invalid) => exit_with(:invalid_log, "{invalid}")
     }
-
-    text = bytes.utf8() else return io.report(1, "query-gate: the log isn't UTF-8")
-    queries = query_log.parse(text) catch InvalidLog(e) { return io.report(1, "query-gate: {e}") }
   }
 
   outcome = answer_all(source, queries) catch e {
     return match e {
-      Damaged(damage) => io.report(4, "query-gate: {damage}")
-      io.Error(error) if is_wrong_name(source, error) => io.report(2, "query-gate: {error}")
-      io.Error(error) => io.report(4, "query-gate: the gate can't be read or saved: {error}")
+      Damaged(damage) => exit_with(:unusable_gate, "{damage}")
+      io.Error(error) if is_wrong_name(source, error) => exit_with(:wrong_gate_name, "{error}")
+      io.Error(error) => exit_with(:unusable_gate, "the gate can't be read or saved: {error}")
     }
   }
 
-  var output = if options.answers { report.answers(queries, outcome.answers) + "\n" } else { "" }
-  output.add(report.ledger(outcome.gate, refused: queries.size - outcome.answers.size))
-  if outcome.previous_threshold is some(previous) {
-    output.add(report.threshold_change(outcome.gate.policy.threshold, previous))
-  }
-
-  io.write_stdout(output) catch e { return io.report(3, "query-gate: output was lost: {e}") }
+  output = whole_report(queries, outcome, has_answers: options.answers)
+  io.write_stdout(output) catch e { return exit_with(:output_lost, "output was lost: {e}") }
 
   0
+}
+
+type NotUtf8 {}
+
+// A run with no log has no queries.
+fn read_log(log: cli.FileOrDash?) -> List<Query> {
+  file = log else return []
+  bytes = io.reader_or_stdin(file.path()).read_all()
+  query_log.parse(bytes.utf8() else fail NotUtf8 {})
 }
 
 // What a run did.
@@ -264,19 +277,31 @@ fn is_wrong_name(source: Source, error: io.Error) -> Bool {
   }
 }
 
+fn whole_report(queries: [Query], outcome: Outcome, has_answers: Bool) -> Text {
+  var output = if has_answers { report.answers(queries, outcome.answers) + "\n" } else { "" }
+  output.add(report.ledger(outcome.gate, refused: queries.size - outcome.answers.size))
+  if outcome.previous_threshold is some(previous) {
+    output.add(report.threshold_change(outcome.gate.policy.threshold, previous))
+  }
+
+  output
+}
+
 // The ledger, after the answers if they were asked for, and before any change of threshold.
 spec fn is_the_report(output: [u8]) -> Bool {
   any cli.read<Options>(_, _, _, _, _) returned options {
     if options.new_threshold is none {
-      is_tables_then(output, options.answers, [])
+      is_report_ending_with(output, options.answers, [])
     } else {
       last report.threshold_change returned change
-        and is_tables_then(output, options.answers, change.bytes)
+        and is_report_ending_with(output, options.answers, change.bytes)
     }
   }
 }
 
-spec fn is_tables_then(output: [u8], has_answers: Bool, ending: [u8]) -> Bool {
+// Whether the output is just the answers, if it should have them, then the ledger, and then
+// `ending`.
+spec fn is_report_ending_with(output: [u8], has_answers: Bool, ending: [u8]) -> Bool {
   last report.ledger returned ledger
     and if has_answers {
       last report.answers returned answers
