@@ -179,17 +179,20 @@ fn answer_all(source: Source, queries: [Query]) -> Outcome {
   // Each replay is of all the queries, on a gate of its own.
   claim before replay.run(replayed, asked) {
     asked == queries
-      and replay.run.calls.size < Gate.new.calls.size + Gate.restore.calls.size
       and if source is :resume(_, some(wanted)) {
         last Gate.set_threshold(changed, _) returned _
           and identical(replayed, changed)
           and replayed.policy.threshold == wanted
-          and Gate.set_threshold.calls.size == Gate.restore.calls.size
+          and every_read_was_changed()
       } else if source is :resume(_, none) {
         gate_file.was_just_read(replayed)
       } else {
         any Gate.new(_) returned made { identical(replayed, made) }
       }
+  }
+
+  claim before replay.run(_, _) {
+    replay.run.calls.size < Gate.new.calls.size + Gate.restore.calls.size
   }
 
   claim if source is :resume(_, _) { Gate.new never called }
@@ -198,6 +201,10 @@ fn answer_all(source: Source, queries: [Query]) -> Outcome {
   claim before Gate.set_threshold(changed, wanted) {
     gate_file.was_just_read(changed) and new_threshold_of(source) == wanted
   }
+
+  // It's changed just once for each time that the gate is read, even if the update starts over.
+  claim before Gate.set_threshold(_, _) { Gate.set_threshold.calls.size < Gate.restore.calls.size }
+  claim before Gate.restore(_) { new_threshold_of(source) is none or every_read_was_changed() }
 
   claim if succeeds {
     if new_threshold_of(source) is some(wanted) {
@@ -309,6 +316,11 @@ spec fn is_report_ending_with(output: [u8], has_answers: Bool, ending: [u8]) -> 
     } else {
       output == ledger.bytes + ending
     }
+}
+
+// Whether a threshold has been set since each time that a gate was read from its file.
+spec fn every_read_was_changed() -> Bool {
+  after Gate.restore(_) returned _ { Gate.set_threshold called }
 }
 
 spec fn new_threshold_of(source: Source) -> Int? {
