@@ -21,8 +21,10 @@ table Failure | reason: FsError | note: Str? {
   // This mustn't be :missing, or a steward would make a new gate, with a fresh budget.
   draft_gone  | :changed        | none
 
-  // A symbolic link or a folder has taken the gate's place.
+  // Something else, such as a symbolic link, has taken the gate's place.
   not_a_file  | :changed        | none
+
+  // Saving would make the gate this user's.
   other_owner | :denied         | "only its owner can save it"
 
   // io.update_private always makes its draft by draft_in_turn. If it ever used another way, there
