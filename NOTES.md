@@ -31,10 +31,6 @@ For a kept gate, these cover its whole life.
 - The round that's still open isn't in the ledger. Its answers below the threshold do reveal a little,
   so while the gate is open, the true loss can be up to one share more than the total spent. It's still
   within the budget.
-- The noise is sized for counts. A value that one person can move by more than 1 has to be scaled down
-  first.
-- Timing isn't covered. A service whose analysts can time it should send each answer after a fixed
-  delay.
 - Valid CSV is read as it stands, with no warning. So stray quotes in two rows of an ignored column
   join them into one query, and a log that's cut off inside its last count is read with the shorter
   number.
@@ -50,14 +46,11 @@ For a kept gate, these cover its whole life.
   can be in any case, and only `analyst` and `count` can't be repeated.
 - One bad row refuses the whole log, before any query is answered. The message gives the line, and
   never what's on it.
-- Reaching the cutoff isn't an error, so the command still exits with 0.
 - The log is checked before the gate's file is looked at, so if both are wrong, the exit code is the
   log's.
-- A gate's file that's there but can't be read, or that's a folder or a pipe, gives exit 4.
 - A log that has only its header only reads a kept gate, unless the run changes the threshold. Any
   query saves it, even one that's refused, and so does any change, even to the same number. So a closed
   gate on a full disk gives exit 4.
-- A run waits for its turn for as long as it takes. One that only reads doesn't wait.
 - A library call that's waiting in line fails with `:busy` at its task's deadline, or `:canceled` if the
   task is canceled, and has changed nothing. `open` and `ledger` wait only for other reads.
 - The lines are kept by the port `Slots`, which `main` and tests get by default. A caller that's an
@@ -68,7 +61,7 @@ For a kept gate, these cover its whole life.
 - A run on another user's gate is refused when it gets its turn, before any query is asked. It has a
   hidden file for that instant, and if it's killed just then, that file may have to be removed by hand.
 - After a failed save, the gate is as it was before or as it would have been after. So an answer that
-  nobody saw may have been paid for, and a change of threshold may have been made.
+  nobody saw may have been paid for.
 - A saved file has room for each analyst in the run that closed the gate, even those who were refused,
   so that its size doesn't depend on the answers.
 - A gate whose file would be over 2^56 bytes can't be saved. That gives exit 4, before any query is asked.

@@ -1,20 +1,37 @@
 # Above Threshold Query Gate
 
-A sparse vector gate: analysts ask whether counts are over a threshold, and the gate answers with
-differential privacy. A data steward sets a budget, a threshold and a cutoff. Answers below the
-threshold are free. Each positive answer costs the budget divided by the cutoff, and after that many
-of them the gate closes. Amounts are whole millionths of epsilon, so 1000000 is epsilon 1.
+This program lets analysts ask yes-or-no questions about sensitive data, while it limits how much the
+answers give away about any one person. Each question, or *query*, asks whether a count is over a
+threshold. The gate adds random noise to both numbers, and answers "above" or "below". It comes as a
+command, which answers a log of queries and prints what each analyst spent, and as a library.
 
-One person's data must change each count by at most 1. NOTES.md has the open questions and the finer
-rules.
+The limit is the one that's known as differential privacy, and it's measured by a number called
+*epsilon*. Adding or removing one person's data can make any run of answers at most e^epsilon times as
+likely, so a smaller epsilon means more privacy and more noise. Amounts here are whole millionths of
+epsilon, so 1000000 is epsilon 1.
 
-## The command
+The *steward*, who looks after the data, gives each gate a *policy* of three numbers:
+- The **budget** is the most privacy that all of the gate's answers together may lose.
+- The **threshold** is the number that counts are compared with.
+- The **cutoff** is how many positive ("above") answers the gate gives before it closes.
 
-The log is CSV with the columns `analyst` and `count`, where the count is the query's true value.
-Other columns are ignored, and `-` reads standard input.
+Answers below the threshold are free. Each positive answer costs one *share*, which is the budget divided
+by the cutoff, and the gate's *ledger* charges it to the analyst who asked. This method is called the
+*sparse vector* technique, because it suits a long list of queries in which few are positive.
 
-    stet build -o tmp/query-gate
-    tmp/query-gate example.csv --budget 1000000 --threshold 1000 --cutoff 3
+Read [Limits and warnings](#limits-and-warnings) before you use real data.
+[What's proved, and what isn't](#whats-proved-and-what-isnt) comes last, and NOTES.md has the finer rules.
+
+## Answering a log
+
+A log is a CSV file with the columns `analyst` and `count`, where the count is the query's true value.
+Other columns are ignored, and `-` in place of the file's name reads standard input. Run these commands
+in this folder, to build the program and answer the log in example.csv:
+
+```sh
+stet build -o tmp/query-gate
+tmp/query-gate example.csv --budget 1000000 --threshold 1000 --cutoff 3
+```
 
 ```text
  spent  analyst
@@ -33,36 +50,93 @@ new budget**.
 
 | Exit | Why |
 |-|-|
+| 0 | The report was printed. Reaching the cutoff isn't an error. |
 | 1 | The log is invalid. No gate is made or changed. |
 | 2 | An option is wrong, the log can't be read, a gate to make exists, or one to continue doesn't. |
 | 3 | The output was lost. A kept gate's spending stands, and so does a new threshold. |
-| 4 | The gate's file is damaged, or can't be read or saved, as when it's another user's. There's no report. |
-
-It holds the log in memory: ten million queries take about 7 seconds and 750 MB, or 2.4 GB with
-`--answers`. Keeping the gate adds about a tenth to that time, and half a second for each million
-analysts.
+| 4 | The gate's file is damaged, is a folder or a pipe, or can't be read or saved, as when it's another user's. There's no report. |
 
 ## The daily routine
 
-`--gate FILE` keeps one gate for as long as its data lasts. Make it once, with the whole policy:
+`--gate FILE` keeps one gate, with one budget, for as long as its data lasts. Make it once, with the
+whole policy:
 
-    tmp/query-gate --gate survey.gate --budget 1000000 --threshold 1000 --cutoff 3
+```sh
+tmp/query-gate --gate tmp/survey.gate --budget 1000000 --threshold 1000 --cutoff 3
+```
 
-Then give it each day's log, with no policy:
+Then give it each day's log, with no policy. The first two lines here write small logs to try it with:
 
-    tmp/query-gate monday.csv --gate survey.gate --answers
-    tmp/query-gate tuesday.csv --gate survey.gate --answers
+```sh
+printf 'analyst,count\nann,4810\ncy,212\n' > tmp/monday.csv
+printf 'analyst,count\nbo,37\n' > tmp/tuesday.csv
+tmp/query-gate tmp/monday.csv --gate tmp/survey.gate --answers
+tmp/query-gate tmp/tuesday.csv --gate tmp/survey.gate --answers
+```
 
 Leave the log out to see the ledger, which changes nothing:
 
-    tmp/query-gate --gate survey.gate
+```sh
+tmp/query-gate --gate tmp/survey.gate
+```
+
+```text
+ spent  analyst
+333333  ann
+     0  cy
+     0  bo
+
+Total spent: 333333 of 1000000 millionths of epsilon
+Positive answers: 1 of 3, so the gate is open
+Queries refused: 0
+```
 
 The logs are answered as one joined log would be. The ledger, the total and the positive answers cover
 the gate's whole life, and `--answers` and "Queries refused" cover that run's log. A run prints only
 once its spending is on disk, and runs at the same time take turns. One that's killed leaves the gate as
 it was before that run or after it.
 
-Its limits:
+## Changing the threshold
+
+Give a gate that exists `--new-threshold`, with or without a log, and with no policy:
+
+```sh
+tmp/query-gate --gate tmp/survey.gate --new-threshold 5000
+printf 'analyst,count\nbo,2950\nann,9120\n' > tmp/june.csv
+tmp/query-gate tmp/june.csv --gate tmp/survey.gate --new-threshold 6000 --answers
+```
+
+The change comes first, so that run's log and all later ones are answered against the new threshold.
+The report gets one more line at its end:
+
+```text
+Threshold: 6000, was 5000
+```
+
+A change is free, and can be made as often as you like. The budget, the cutoff, the positive answers and
+the ledger stay as they were, so a closed gate stays closed. The noise stays too, so the *noisy
+threshold*, which is the threshold plus its noise, moves by just as much as the plain one. The change is
+saved together with the run's answers, before anything is printed.
+
+## Limits and warnings
+
+### The data and the policy
+- **One person's data must change each count by at most 1.** The noise is sized for that, so a value that
+  one person can move by more has to be scaled down first.
+- **Don't work a new threshold out from the true counts.** It's printed and it shapes the answers, and
+  the budget doesn't pay for what it gives away. Public figures and the gate's earlier answers are safe
+  to use.
+- **The time that an answer takes isn't protected.** Larger noise takes longer to draw, so someone who
+  can time a call closely learns something about the noise. A service whose analysts can time it should
+  send each answer after a fixed delay.
+- A policy needs a budget of at least one millionth for each positive answer, which is checked when it's
+  made.
+- The command holds the log in memory. Ten million queries take about 7 seconds and 750 MB, or 2.4 GB
+  with `--answers`. Keeping the gate adds about a tenth to that time, and half a second for each million
+  analysts. A log or a gate's file that's too large for memory crashes the program, and so does any other
+  file of that size that's given to `--gate` by mistake.
+
+### A gate's file
 - **Guard the file like the data.** It holds the noisy threshold, so only its owner can read it (mode
   0600). Its checksum catches damage, but not someone who rewrites it on purpose. A killed run may
   leave a hidden, equally private file beside it, which the next save removes.
@@ -81,67 +155,75 @@ Its limits:
   with 2 if you didn't. But a move in the last instant of a save, just before the new file is renamed into
   place, can't be noticed, and leaves two gates. A move to another disk is a copy, and misses what's saved
   while it's under way.
+- A ledger that you look at through a symbolic link in another folder may show a save that hasn't
+  finished, which a power cut can still undo.
+
+### Runs that fail or overlap
 - **A log that's run twice is charged twice.** After exit 3, or a kill, look at the ledger before you
   run it again.
+- After a kill or exit 4, a change of threshold may or may not have been made. It's safe to make it again
+  without the log.
+- **A suspended run holds up the others.** If it's stopped during its turn, as by Ctrl-Z, every run that
+  would save that gate waits for as long as it takes, and says so after 10 seconds. Resume it or kill it.
+  A run that only reads doesn't wait.
+- **Another user's refused run can make the owner's run fail if the two overlap.** That happened once in
+  500 runs beside root's, with exit 4 and nothing spent.
 - Only runs on one machine take turns, so don't share the file over a network.
-
-## Changing the threshold
-
-Give a gate that exists `--new-threshold`, with or without a log, and with no policy:
-
-    tmp/query-gate --gate survey.gate --new-threshold 5000
-    tmp/query-gate june.csv --gate survey.gate --new-threshold 6000 --answers
-
-The change comes first, so that run's log and all later ones are answered against the new threshold.
-The report gets one more line at its end:
-
-```text
-Threshold: 6000, was 5000
-```
-
-A change is free, and can be made as often as you like. The budget, the cutoff, the positive answers and
-the ledger stay as they were, so a closed gate stays closed. The noise stays too, and the noisy
-threshold moves by just as much as the plain one. The change is saved together with the run's answers,
-before anything is printed. After a kill or exit 4 it may or may not have been made, and it's safe to
-make it again without the log.
-
-**Don't work the new threshold out from the true counts.** It's printed and it shapes the answers, and
-the budget doesn't pay for what it gives away. Public figures and the gate's earlier answers are safe
-to use.
 
 ## The library
 
-The library is src/gate.stet, with the modules that it builds on: ledger, threshold and noise.
+The library is src/gate.stet and src/kept_gate.stet, with the modules that they build on. Your program
+lives in another project. Run these commands in this folder, to make one, add the library to it as
+`team/gate`, and let the library draw random numbers:
+
+```sh
+library=$PWD/src
+stet new ../survey tool empty
+cd ../survey
+stet add "$library" team/gate
+echo '  may use Random' >> package.stet
+```
+
+Put this in that project's src/main.stet, and `stet run` prints `above, and ann has spent 333333`:
 
 ```stet
-import ./gate { Closed, Gate, Policy }
+import team/gate { Closed, Gate, Policy }
 
 fn main() {
-  var counts = Gate(Policy { budget: 1_000_000, threshold: 1000, cutoff: 3 })
-  answer = counts.ask("ann", 4810) catch Closed { return }
-  Console.print("{answer}, and ann has spent {counts.ledger.spent_by("ann")}")
+  var gate = Gate(Policy { budget: 1_000_000, threshold: 1000, cutoff: 3 })
+  answer = gate.ask("ann", 4810) catch Closed { return }
+  Console.print("{answer}, and ann has spent {gate.ledger.spent_by("ann")}")
 }
 ```
 
-To use it from another project, run `stet add DIR/src team/gate`, where DIR is this folder. Then put
-`may use Random` below its entry in package.stet, and import `team/gate`.
+A `Gate` lasts only as long as its program. A service keeps its gate in a file with a `KeptGate`, and can
+share that file with the command. Make the gate once, with the command or with
+`KeptGate.create(path, policy)`, and open it after that. Here the command makes it:
 
-A service keeps its gate with src/kept_gate.stet, and can share the file with the command. Call
-`KeptGate.create(path, policy)` once, and after that:
+```sh
+"$library/../tmp/query-gate" --gate survey.gate --budget 1000000 --threshold 1000 --cutoff 3
+```
+
+With this in src/main.stet, ann's spending goes up on each run, until the gate closes:
 
 ```stet
-import ./gate { Closed }
-import ./kept_gate { KeptGate }
+import team/gate { Closed }
+import team/gate/kept_gate { KeptGate }
 
 fn main() {
-  counts = KeptGate.open("survey.gate")
-  answer = counts.ask("ann", 4810) catch Closed { return }
-  Console.print("{answer}, and ann has spent {counts.ledger().spent_by("ann")}")
+  kept = KeptGate.open("survey.gate")
+  answer = kept.ask("ann", 4810) catch Closed { return }
+  Console.print("{answer}, and ann has spent {kept.ledger().spent_by("ann")}")
 }
 ```
+
+Only a trusted package can lock a file. So before you run it, remove the `may use Random` line from
+package.stet, and add the word `trusted` to the end of the line that begins `package team/gate`. Then run
+`stet needs --fix`, which lets your program edit survey.gate. `stet needs` also lists the opt-out
+`Disk.implement`, which is how a save checks the gate's file just before it replaces it.
 
 Each `ask` takes its turn, reads the whole file and saves it before it returns. So two `KeptGate`s on
-one file are one gate, with one budget. `counts.set_threshold(5000)` changes the threshold as the command
+one file are one gate, with one budget. `kept.set_threshold(5000)` changes the threshold as the command
 does, and returns the one that it replaced. Every `KeptGate` on that file uses it from its next query on.
 
 Any number of tasks can call at once. They wait in line, and take about as long as the same calls would
@@ -149,19 +231,18 @@ one after another. That holds even if each opens the gate for itself, so long as
 alike. Each other spelling, core or process has a line of its own, whose first task waits with a file
 open. So hundreds of those are slow, and can reach the limit on open files.
 
-A call fails with `Damaged` or an `io.Error` if the file can't be used. The command's limits hold here
-too, so `ask` and `set_threshold` fail with `:denied`, and change nothing, if the gate is another user's.
-
-In another project, import `team/gate/kept_gate`, and end the package's entry with `trusted` in place of
-the `may use` line, since only a trusted package can lock a file. `stet needs` lists the opt-out
-`Disk.implement`, which is how a save checks the gate's file just before it replaces it.
-
-A policy needs a budget of at least one millionth for each positive answer, which is checked when it's
-made.
+A call fails with `Damaged` or an `io.Error` if the file can't be used. The limits and warnings above hold
+here too, so `ask` and `set_threshold` fail with `:denied`, and change nothing, if the gate is another
+user's.
 
 ## What's proved, and what isn't
 
-**Proved of a `Gate`,** for every policy and every sequence of queries:
+`stet prove` checks the proofs, which cover every input apart from the exceptions that are given below.
+`stet test --scripts` runs the tests, which only try some. In short, the rules about spending, the cutoff
+and redrawing the noisy threshold are proved. That the noise gives the promised privacy, and that a saved
+gate survives crashes and overlapping runs, is only tested.
+
+**These are proved of a `Gate`,** for every policy and every sequence of queries:
 - The analysts' ledgers add up to the total spent, and the total never goes over the budget.
 - An answer below the threshold costs nothing. A positive one costs one share, and only the analyst
   who asked pays it. While the gate is open, the budget has room for another share. No method of a
@@ -178,7 +259,7 @@ made.
   rounds the result.
 - Making a `Gate` and asking it can't panic, except in the sampler (below).
 
-**Proved of a kept gate,** which is a `Gate` in a file:
+**These are proved of a kept gate,** which is a `Gate` in a file:
 - The bytes that are saved read back as the same gate, with the same policy, the same ledger in the same
   order, and the same noisy threshold. Reading them draws no noise, and any gate that's read has a
   ledger that adds up and is within its budget.
@@ -192,7 +273,7 @@ made.
 The rest of `KeptGate` is only tested: that it uses the file that you named, that `create` uses your
 policy, that `ledger` returns that gate's ledger, and that `ask` fails with `Closed` only at the cutoff.
 
-**Proved of the command,** for every log:
+**These are proved of the command,** for every log:
 - It makes at most one gate, with the budget, threshold and cutoff in its options, and none when it's
   continuing one.
 - It changes the threshold just when `--new-threshold` is given, to that number, and before any of the
@@ -217,41 +298,40 @@ A run or a call drops its answers unseen and starts over if another program chan
 meanwhile. It's proved that the answers you get are the ones that were paid for, but not that it starts
 over only then.
 
-**Enforced by the compiler:**
+**The compiler enforces these:**
 - The noisy threshold is sealed inside src/threshold.stet. Neither that module nor the sampler can
   print or log. Other modules can only draw it, compare a count with it, move it, save it and restore it.
-- Saving shows it to just two other modules, src/gate.stet and src/gate_file.stet. The compiler doesn't
-  stop those two from passing it on, so check any change to them.
+- Saving shows it to just two other modules, src/gate.stet and src/gate_file.stet, which includes
+  src/gate_format.stet. The compiler doesn't stop them from passing it on, so check any change to them.
 - The library only compares a count with the threshold in `Gate.ask`.
 - A gate can't be printed or copied, and a caller can't set its fields. test/misuse.sh checks that
   code which tries those, or tries to read the noisy threshold or to load a kept gate into memory,
   still doesn't compile.
 
-**Only tested:**
-- That the sampler's steps give the discrete Laplace distribution.
-- That the answers lose no more privacy than the budget. This is the published result for the algorithm
+**These are only tested:**
+- The sampler's steps give the discrete Laplace distribution, which is the kind of noise that the method
+  calls for.
+- The answers lose no more privacy than the budget. This is the published result for the algorithm
   (Sparse, in Dwork and Roth). For one small policy, tests compare the gate's odds with an exact model,
   even while its threshold changes, and that model's privacy loss with the budget.
-- That the command reads its options and the right file, finds the header's columns and accepts every
-  valid log, and that its error messages repeat no count.
-- That two stray quotes in a log can't make a count part of a name, which would print it, whatever the
-  log's line endings.
-- The report's layout. Tests compare the whole report with a simple model's.
-- That a gate's file from before thresholds could change still opens.
-- That no answer goes unpaid, no spending comes back and no reported change of threshold is lost, through
+- The command reads its options and the right file, finds the header's columns and accepts every valid
+  log. It gives the right exit code for each failure, and its error messages repeat no count.
+- Two stray quotes in a log can't make a count part of a name, which would print it, whatever the log's
+  line endings.
+- The report is laid out as shown. Tests compare the whole report with a simple model's.
+- A gate's file from before thresholds could change still opens, and so does one with a name that a log
+  can't have now.
+- No answer goes unpaid, no spending comes back and no reported change of threshold is lost, through
   kills, power cuts, failing disks and runs that overlap.
-- That a gate which is moved during a run stays one gate, and that a save never changes whose it is.
-- That a gate is called missing only when it is.
-- That all of a crowd of tasks get their turn, with only a few files open.
-- That a gate's file is private, and that its size doesn't depend on the answers, so that a full disk
-  gives none away.
+- A gate that's moved during a run stays one gate, and a save never changes whose it is.
+- A gate is called missing only when it is.
+- All of a crowd of tasks get their turn, with only a few files open.
+- A gate's file is private, and its size doesn't depend on the answers, so a full disk gives none away.
+- The examples on this page run as shown.
 
-**Checked at run time:** overflow in the sampler, which would take over a billion lucky draws in a row.
+**Overflow in the sampler is checked at run time.** It would take over a billion lucky draws in a row.
 
-**Not covered:**
-- The time that an answer takes. Larger noise takes longer to draw, so someone who can time a call
-  closely learns something about the noise.
-- A caller of the library that replaces the `Random` port with numbers that it can see or predict, that
-  makes a second gate for the same data, or that reads, copies or intercepts a gate's file by itself.
-- A ledger that you look at through a symbolic link in another folder. It may show a save that hasn't
-  finished, which a power cut can still undo.
+**Nothing covers** the time that an answer takes, or a ledger that's read through a link in another
+folder, as the warnings above say. Nor does anything cover a caller of the library that replaces the
+`Random` port with numbers that it can see or predict, that makes a second gate for the same data, or
+that reads, copies or intercepts a gate's file by itself.
